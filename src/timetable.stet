@@ -1,0 +1,103 @@
+// Turns a plan's legs into flights, with their times and fuel.
+import ./day { Day, PartyId, Time }
+import ./fuel
+import ./islands { Island }
+import ./plan { Plan, Route }
+import ./planes { Plane }
+
+pub const turnaround_minutes = 10
+
+// `fuel` is what's aboard at takeoff.
+pub data Flight {
+  plane: Plane,
+  from: Island,
+  to: Island,
+  leaves: Time,
+  lands: Time,
+  fuel: Int,
+  riders: List<PartyId>,
+}
+
+pub fn Flight.carries(self, party: PartyId) -> Bool { @riders.has(party) }
+
+pub fn Flight.burn(self) -> Int { @plane.burn(@from, @to) }
+
+// One plane's flights follow on from each other, starting at its base.
+pub spec fn is_one_trip(plane: Plane, base: Island, flights: [Flight]) -> Bool {
+  every i, flight in flights {
+    flight.plane == plane
+      and flight.lands == flight.leaves + plane.minutes(flight.from, flight.to)
+      and if i == 0 {
+        flight.from == base
+      } else {
+        flight.from == flights[i - 1].to and flight.leaves > flights[i - 1].lands
+      }
+  }
+}
+
+// Follows the tank through one plane's day. Every landing leaves the reserve, no fuel comes aboard
+// where none is sold, and a plane that ends its day on such an island can still reach a pump.
+pub spec fn never_runs_short(plane: Plane, flights: [Flight]) -> Bool {
+  every i, flight in flights {
+    left = flight.fuel - plane.burn(flight.from, flight.to)
+    left >= plane.reserve()
+      and if not flight.to.sells_fuel {
+        if i + 1 < flights.size {
+          flights[i + 1].fuel == left
+        } else {
+          left - plane.burn(flight.to, fuel.nearest_pump(plane, flight.to)) >= plane.reserve()
+        }
+      }
+  }
+}
+
+pub fn fly_route(plane: Plane, base: Island, opens: Time, route: Route) -> List<Flight> {
+  claim result.size == route.legs.size
+  claim every i, leg in route.legs { result[i].to == leg.to and result[i].riders == leg.riders }
+  claim is_one_trip(plane, base, result)
+  claim never_runs_short(plane, result)
+
+  stops = route.stops(base)
+  loads = fuel.loads(plane, stops)
+  var flights = List<Flight>(), free_at = opens
+  for i, leg in route.legs {
+    invariant flights.size == i
+    invariant every j in 0..i {
+      flights[j].fuel == loads[j] and flights[j].from == stops[j] and flights[j].to == stops[j + 1]
+    }
+
+    leaves = free_at + leg.wait
+    lands = leaves + plane.minutes(stops[i], leg.to)
+    flights.push(Flight {
+      plane,
+      from: stops[i],
+      to: leg.to,
+      leaves,
+      lands,
+      fuel: loads[i],
+      riders: leg.riders,
+    })
+
+    free_at = lands + turnaround_minutes
+  }
+
+  flights
+}
+
+pub data Timetable { pelican: List<Flight>, tern: List<Flight> }
+
+pub fn Timetable.new(day: Day, plan: Plan) -> Timetable {
+  Timetable {
+    pelican: fly_route(:pelican, day.pelican_base, day.opens, plan.pelican),
+    tern: fly_route(:tern, day.tern_base, day.opens, plan.tern),
+  }
+}
+
+pub fn Timetable.flown_by(self, plane: Plane) -> [Flight] {
+  match plane {
+    :pelican => @pelican
+    :tern => @tern
+  }
+}
+
+pub fn Timetable.flights(self) -> List<Flight> { @pelican + @tern }
