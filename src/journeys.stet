@@ -1,0 +1,81 @@
+// Follows one party through the day, to see whether it can board each flight that it's placed on.
+import ./day { Party, PartyId, Time }
+import ./islands { Island }
+import ./timetable { Flight }
+
+// Why a party isn't there to board.
+pub type Miss = elsewhere(Island) | not_ready(Time) | in_the_air(until: Time)
+
+// The party is never on two flights at once.
+pub spec fn is_never_split(id: PartyId, flights: [Flight]) -> Bool {
+  every one in flights {
+    every other in flights {
+      if one != other and one.carries(id) and other.carries(id) {
+        one.lands < other.leaves or other.lands < one.leaves
+      }
+    }
+  }
+}
+
+// This is the party's first flight, and it leaves from their own island once they're ready.
+pub spec fn sets_out_on(flight: Flight, party: Party, id: PartyId, flights: [Flight]) -> Bool {
+  flight.from == party.from and party.ready <= flight.leaves and every other in flights {
+    if other.carries(id) { other.lands >= flight.leaves }
+  }
+}
+
+// `first` brings the party to the island that `second` leaves, before it leaves, and no flight in
+// between takes them away.
+pub spec fn connects(first: Flight, second: Flight, id: PartyId, flights: [Flight]) -> Bool {
+  first.carries(id)
+    and first.to == second.from
+    and first.lands < second.leaves
+    and every other in flights {
+      if other.carries(id) { not (first.lands < other.lands < second.leaves) }
+    }
+}
+
+pub spec fn is_there_for(flight: Flight, party: Party, id: PartyId, flights: [Flight]) -> Bool {
+  sets_out_on(flight, party, id, flights)
+    or any first in flights { connects(first, flight, id, flights) }
+}
+
+pub spec fn travels_soundly(party: Party, id: PartyId, flights: [Flight]) -> Bool {
+  is_never_split(id, flights) and every flight in flights {
+    if flight.carries(id) { is_there_for(flight, party, id, flights) }
+  }
+}
+
+// Of the party's other flights that leave no later than this one, the last to land.
+fn inbound(flight: Flight, id: PartyId, flights: [Flight]) -> Flight? {
+  flights
+    .filter(other => other != flight and other.carries(id) and other.leaves <= flight.leaves)
+    .max_by(other => other.lands)
+}
+
+// Returns none if the party can board this flight.
+pub fn miss(flight: Flight, party: Party, id: PartyId, flights: [Flight]) -> Miss? {
+  if inbound(flight, id, flights) is some(before) {
+    if before.lands >= flight.leaves { return :in_the_air(before.lands) }
+    if before.to != flight.from { return :elsewhere(before.to) }
+  } else {
+    if party.from != flight.from { return :elsewhere(party.from) }
+    if party.ready > flight.leaves { return :not_ready(party.ready) }
+  }
+
+  none
+}
+
+pub spec fn misses_nothing(party: Party, id: PartyId, flights: [Flight]) -> Bool {
+  every flight in flights {
+    if flight.carries(id) { miss(flight, party, id, flights) is none }
+  }
+}
+
+// Checking each boarding by itself is enough for the whole journey, and asks no more than the
+// rules.
+pub proof fn boardings_decide(party: Party, id: PartyId, flights: [Flight]) {
+  require flights.size <= 1 << 48
+  require every flight in flights { flight.leaves < flight.lands }
+  claim misses_nothing(party, id, flights) == travels_soundly(party, id, flights)
+}
