@@ -1,0 +1,72 @@
+// Scores a day on who gets home before sunset.
+import ./clearance { Cleared }
+import ./day { Day, Party, PartyId, Time }
+import ./islands { Island }
+import ./timetable { Flight }
+
+pub const points_per_person = 10
+pub const points_per_parcel = 5
+
+// Where a party's day ends.
+pub type Outcome = home(Time) | home_after_dark(Time) | left_at(Island) | never_left
+
+pub fn worth(party: Party) -> Int {
+  claim result == if party.people == 0 { 5 } else { 10 * Int(party.people) }
+
+  if party.people == 0 { points_per_parcel } else { points_per_person * Int(party.people) }
+}
+
+pub fn outcome(day: Day, flights: [Flight], id: PartyId) -> Outcome {
+  require id < day.parties.size
+
+  last = flights.filter(flight => flight.carries(id)).max_by(flight => flight.lands)
+    else return :never_left
+  if last.to != day.parties[id].home { return :left_at(last.to) }
+  if last.lands < day.sunset { :home(last.lands) } else { :home_after_dark(last.lands) }
+}
+
+// A flight lands the party at its home before sunset, and no later one takes it away again.
+spec fn gets_home(party: Party, id: PartyId, flights: [Flight], sunset: Time) -> Bool {
+  any flight in flights {
+    flight.riders.has(id)
+      and flight.to == party.home
+      and flight.lands < sunset
+      and every other in flights {
+        if other.riders.has(id) { other.lands <= flight.lands }
+      }
+  }
+}
+
+spec fn earned(cleared: Cleared, id: PartyId) -> Int {
+  party = cleared.day.parties.get(id) else return 0
+  flights = cleared.timetable.pelican + cleared.timetable.tern
+  if gets_home(party, id, flights, cleared.day.sunset) { worth(party) } else { 0 }
+}
+
+fn points_for(cleared: Cleared, id: PartyId) -> Int {
+  require id < cleared.day.parties.size
+  claim result == earned(cleared, id)
+
+  is_home = outcome(cleared.day, cleared.timetable.flights(), id) is :home(_)
+  if is_home { worth(cleared.day.parties[id]) } else { 0 }
+}
+
+pub fn points(cleared: Cleared) -> Int {
+  claim result == range_list(0, cleared.day.parties.size).sum(id => earned(cleared, id))
+  claim 0 <= result <= cleared.day.parties.sum(party => worth(party))
+
+  var total = 0
+  for id in 0..cleared.day.parties.size { total += points_for(cleared, id) }
+  total
+}
+
+pub fn full_marks(day: Day) -> Int { day.parties.sum(party => worth(party)) }
+
+pub type Stars = Int where 0 <= it <= 3
+
+// Half of the day's points earn one star, three quarters two, and all of them three.
+pub fn stars(scored: Int, possible: Int) -> Stars {
+  if scored >= possible { return 3 }
+  if scored * 4 >= possible * 3 { return 2 }
+  if scored * 2 >= possible { 1 } else { 0 }
+}
