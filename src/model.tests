@@ -1,0 +1,165 @@
+// A slow model of a day, which flies it a minute at a time and keeps track of where everyone is.
+// It shares the game's tables of islands and planes, and none of its rules.
+import random { Rng }
+import ./calendar
+import ./clearance
+import ./day { Day }
+import ./islands { Island }
+import ./plan { Leg, Plan }
+import ./planes { Plane, allowance }
+import ./score
+import ./timetable { Timetable }
+
+fn minutes(plane: Plane, from: Island, to: Island) -> Int {
+  km = (F64(from.east - to.east).powi(2) + F64(from.south - to.south).powi(2)).sqrt().floor()
+  5 + ((km / F64(plane.km_per_minute)).ceil().to_int() else panic("a distance is finite"))
+}
+
+// What to fill up to at a pump: enough to fly on until the next one, and 30 minutes more.
+fn fill_up(plane: Plane, pump: Island, ahead: [Leg]) -> Int {
+  var here = pump, flying = 30
+  for leg in ahead {
+    flying += minutes(plane, here, leg.to)
+    here = leg.to
+    if here.sells_fuel { return flying * plane.burn_per_minute }
+  }
+
+  (flying + min(minutes(plane, here, :anselm), minutes(plane, here, :galleon)))
+    * plane.burn_per_minute
+}
+
+// `due` is when it next takes off or lands.
+data Aircraft {
+  plane: Plane,
+  here: Island,
+  flown: Size = 0,
+  due: Int,
+  is_up: Bool = false,
+  fuel: Int = 0,
+}
+
+// `here` is none in the air, and `since` is the first minute in which it can leave.
+data Traveler { here: Island?, since: Int }
+
+data Flown { points: Int, takeoff_fuel: List<Int> }
+
+fn take_off(
+  today: Day,
+  now: Int,
+  ahead: [Leg],
+  edit craft: Aircraft,
+  edit travelers: List<Traveler>,
+) -> Bool {
+  if craft.here.sells_fuel { craft.fuel = fill_up(craft.plane, craft.here, ahead) }
+  var weight = craft.fuel, people = 0
+  for id in ahead[0].riders {
+    if travelers[id].here != craft.here or travelers[id].since > now { return false }
+    travelers[id].here = none
+    weight += today.parties[id].weight
+    people += today.parties[id].people
+  }
+
+  craft.is_up = true
+  craft.due = now + minutes(craft.plane, craft.here, ahead[0].to)
+  limit = allowance(craft.plane, craft.here) else return false
+  weight <= limit
+    and people <= craft.plane.seats
+    and craft.fuel <= craft.plane.tank
+    and ahead[0].to != craft.here
+    and (craft.here.is_lit or now < today.sunset)
+}
+
+// Returns none if a rule is broken on the way.
+fn fly(today: Day, draft: Plan) -> Flown? {
+  var travelers = today.parties.map(party => Traveler { here: party.from, since: party.ready })
+  var fleet = [
+    Aircraft { plane: :pelican, here: today.pelican_base, due: today.opens },
+    Aircraft { plane: :tern, here: today.tern_base, due: today.opens },
+  ]
+  routes = [draft.pelican.legs, draft.tern.legs]
+  var takeoff_fuel = [List<Int>(), List<Int>()], now = today.opens
+  while fleet[0].flown < routes[0].size or fleet[1].flown < routes[1].size {
+    for i in 0..2 {
+      edit craft = fleet[i]
+      ahead = routes[i][craft.flown..]
+      leg = ahead.first() else continue
+      if craft.is_up {
+        craft.fuel -= craft.plane.burn_per_minute
+        expect craft.fuel >= 30 * craft.plane.burn_per_minute
+        if now < craft.due { continue }
+        if allowance(craft.plane, leg.to) is none or (not leg.to.is_lit and now >= today.sunset) {
+          return none
+        }
+
+        for id in leg.riders { travelers[id] = Traveler { here: leg.to, since: now + 1 } }
+        craft = Aircraft {
+          ..craft,
+          here: leg.to,
+          flown: craft.flown + 1,
+          due: now + 10,
+          is_up: false,
+        }
+      } else if now == craft.due + leg.wait {
+        if not take_off(today, now, ahead, edit craft, edit travelers) { return none }
+        takeoff_fuel[i].push(craft.fuel)
+      }
+    }
+
+    now += 1
+  }
+
+  var points = 0
+  for id, party in today.parties {
+    if travelers[id].here == party.home and travelers[id].since <= today.sunset {
+      points += max(5, 10 * Int(party.people))
+    }
+  }
+
+  Flown { points, takeoff_fuel: takeoff_fuel[0] + takeoff_fuel[1] }
+}
+
+fn change_at_random(edit rng: Rng, today: Day, edit draft: Plan) {
+  edit route = draft.route(Plane.all[rng.below(2)])
+  if route.legs.size < 2 or rng.chance(0.2) {
+    return route.insert_stop(rng.below(route.legs.size + 1), Island.all[rng.below(8)])
+  }
+
+  at = rng.below(route.legs.size)
+  id = rng.below(today.parties.size)
+  match rng.below(5) {
+    0 => route.remove_stop(at)
+    1 => route.swap_stops(rng.below(route.legs.size - 1))
+    2 => route.board(at, id, today.parties[id].home)
+    3 => route.let_off(at, id)
+    else => route.legs[at].wait = rng.below(30)
+  }
+}
+
+// Random plans nearly all break a rule, so these are a few changes away from a winning one.
+test "the game clears, fuels and scores plans as the model does" {
+  set_time_limit(120s)
+  var rng = random.new(1), allowed = 0, refused = 0
+  for number in 1..=100 {
+    set = calendar.puzzle_for(number)
+    for _ in 0..50 {
+      var draft = copy set.answer
+      for _ in 0..=rng.below(3) { change_at_random(edit rng, set.day, edit draft) }
+      expect fly(set.day, draft) == clearance.clear(set.day, draft).map(cleared => Flown {
+        points: score.points(cleared),
+        takeoff_fuel: Timetable(set.day, draft).flights().map(flight => flight.fuel),
+      })
+
+      if fly(set.day, draft) is none { refused += 1 } else { allowed += 1 }
+    }
+  }
+
+  expect allowed > 500 and refused > 500
+}
+
+test "the model agrees that every day's answer gets everyone home" {
+  set_time_limit(120s)
+  for number in 1..=calendar.last_day {
+    set = calendar.puzzle_for(number)
+    expect fly(set.day, set.answer)?.points == score.full_marks(set.day)
+  }
+}
