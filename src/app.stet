@@ -1,8 +1,7 @@
 // The state of the game, and what the player can do to it. It knows nothing about the screen.
-import ./planes { Plane }
+import ./calendar { DayNumber }
+import ./desk { Desk }
 
-pub type App { pub readonly plane: Plane = :pelican }
+pub type App { pub readonly number: DayNumber, pub desk: Desk }
 
-pub fn App.new() -> App { App {} }
-
-pub fn App.switch_plane(edit self) { @plane = @plane.other() }
+pub fn App.new(number: DayNumber) -> App { App { number, desk: Desk(calendar.puzzle_for(number)) } }

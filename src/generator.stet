@@ -79,7 +79,7 @@ fn attempt(edit rng: Rng, recipe: Recipe) -> (Day, Plan)? {
 fn wander(edit rng: Rng, today: Day, plane: Plane, edit answer: Plan) {
   loop {
     wait = if rng.chance(0.15) { 10 } else { 0 }
-    choices = Island.all.filter(to => can_add(today, answer, plane, Leg { to, wait }))
+    choices = Island.all.filter(to => can_add(today, copy answer, plane, Leg { to, wait }))
     to = rng.choice(choices) else return
     answer.route(plane).legs.push(Leg { to, wait })
   }

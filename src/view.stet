@@ -1,11 +1,20 @@
-// What the screen shows, and what each key does.
+// Chooses the screen to show.
 import extra/term_ui as ui
-import ./airfields
 import ./app { App }
+import ./planning
+
+const min_columns = 80
+const min_rows = 24
 
 // This runs again after every key or timer, so change the state only inside a handler.
 pub fn show(edit app: App) {
-  ui.canvas((edit frame) => airfields.draw(edit frame, app.plane, :anselm))
-  if ui.is_pressed(:left) or ui.is_pressed(:right) { app.switch_plane() }
+  ui.with_size((columns, rows) => {
+    if columns < min_columns or rows < min_rows {
+      ui.text("Please make the terminal at least {min_columns} by {min_rows}, or press q to quit.")
+    } else {
+      planning.show(edit app)
+    }
+  })
+
   if ui.is_pressed(:char('q')) { ui.quit() }
 }

@@ -1,15 +1,64 @@
-// A Session runs the view with no terminal.
+// These tests play the game with no terminal.
+import ./calendar { DayNumber }
 
-// Returns the text on the screen after these keys are typed.
-fn screen_after(keys: Str) -> Text {
-  var app = App.new(), session = ui.Session.new((80, 24))
-  session.send_keys(keys)
-  frame = session.render((edit provider) => with ui.View = edit provider { show(edit app) })
-  frame.text()
+const up = "\x1b[A"
+const down = "\x1b[B"
+const right = "\x1b[C"
+
+data Game { app: App, session: ui.Session }
+
+fn Game.new(number: DayNumber, size: (Int, Int) = (80, 24)) -> Game {
+  Game { app: App(number), session: ui.Session.new(size) }
 }
 
-test "the airfields are listed for each plane" {
-  expect screen_after("").contains("g Galleon        37       940  fuel lit")
-  expect screen_after("").contains("f Frigate       can't land")
-  expect screen_after("\x1b[C").contains("f Frigate        36       380")
+// Types the keys, and returns the text on the screen.
+fn Game.press(edit self, keys: Str) -> Text {
+  @session.send_keys(keys, uses_alt: false)
+  @session.render((edit provider) => with ui.View = edit provider { show(edit @app) }).text()
+}
+
+fn screen_after(number: DayNumber, keys: Str) -> Text {
+  var game = Game(number)
+  game.press(keys)
+}
+
+test "an island's letter adds a stop after the selected one" {
+  expect screen_after(1, "b").contains("▸16:45 A→B 17:06")
+  screen = screen_after(1, "g{up}e")
+  expect screen.contains("▸16:45 A→E 17:07") and screen.contains(" 17:17 E→G 17:40")
+  expect screen_after(1, "{right}h").contains("▸16:45 G→H 17:04")
+}
+
+test "a later stop takes weight from an earlier flight" {
+  expect screen_after(2, "ba").contains("A→B 16:36 ▒▒········ 784 kg free")
+  expect screen_after(2, "bca").contains("A→B 16:36 ▒▒▒······· 703 kg free")
+}
+
+test "stops can be moved and removed" {
+  expect screen_after(2, "bca{up}[").contains("▸16:15 A→C")
+  expect screen_after(2, "bc{up}]").contains("▸16:48 C→B")
+  expect screen_after(2, "bca{up}x").contains(" 16:46 B→A")
+  expect screen_after(2, "x[]{up}{down}") == screen_after(2, "")
+}
+
+test "a flight that breaks a rule is marked" {
+  expect screen_after(1, "f").contains("no runway")
+  expect screen_after(1, "bcb").contains("after dark")
+}
+
+test "a long route scrolls to the selected flight" {
+  screen = screen_after(1, "ea".repeat(20))
+  expect screen.contains("↑ Pelican's earlier flights") and screen.contains("▸13:33 E→A")
+  expect screen_after(1, "ea".repeat(20) + up.repeat(40)).contains("↓ more")
+}
+
+test "the airfields are listed from the selected stop" {
+  expect screen_after(1, "").contains("g Galleon        37       940  fuel lit")
+  expect screen_after(1, "").contains("f Frigate       can't land")
+  expect screen_after(1, "{right}a").contains("f Frigate        36       380")
+}
+
+test "a terminal that's too small says so" {
+  var game = Game(1, (79, 24))
+  expect game.press("").contains("at least 80 by 24")
 }

@@ -1,0 +1,80 @@
+// One day's planning: the player's draft, the stop that she has selected, and her changes to it.
+import ./day { Day }
+import ./islands { Island }
+import ./plan { Plan }
+import ./planes { Plane }
+import ./puzzle { Puzzle }
+import ./timetable { Flight, Timetable }
+
+// Each plane keeps its own selection, which is 0 for its base and n for its nth flight.
+data Draft { plan: Plan = Plan {}, plane: Plane = :pelican, selected: [Size; 2] = [0, 0] }
+
+pub type Desk { pub readonly puzzle: Frozen<Puzzle>, draft: Draft = Draft {} }
+
+pub fn Desk.new(take puzzle: Puzzle) -> Desk { Desk { puzzle: Frozen.of(puzzle) } }
+
+pub fn Desk.day(self) -> read Day { @puzzle.day }
+
+pub fn Desk.plan(self) -> read Plan { @draft.plan }
+
+pub fn Desk.plane(self) -> Plane { @draft.plane }
+
+pub fn Desk.timetable(self) -> Timetable { Timetable(@day(), @plan()) }
+
+pub fn Desk.selected(self, plane: Plane) -> Size { @draft.selected[Int(plane)] }
+
+// This is none while a plane's base is selected.
+fn Desk.selected_leg(self) -> Size? { Size.of(@selected(@plane()) - 1) }
+
+pub fn Desk.selected_flight(self) -> Flight? {
+  @timetable().flown_by(@plane())[try @selected_leg()]
+}
+
+// The island that a new stop would be flown from.
+pub fn Desk.selected_island(self) -> Island { @selected_flight()?.to else @day().base(@plane()) }
+
+fn Desk.leg_count(self) -> Size { @plan().route(@plane()).legs.size }
+
+pub fn Desk.select(edit self, plane: Plane, stop: Size) {
+  require stop <= @plan().route(plane).legs.size
+
+  @draft.plane = plane
+  @draft.selected[Int(plane)] = stop
+}
+
+pub fn Desk.select_plane(edit self, plane: Plane) { @draft.plane = plane }
+
+pub fn Desk.select_earlier(edit self) {
+  if @selected_leg() is some(leg) { @select(@plane(), leg) }
+}
+
+pub fn Desk.select_later(edit self) {
+  if @selected(@plane()) < @leg_count() { @select(@plane(), @selected(@plane()) + 1) }
+}
+
+// Adds a stop after the selected one, and selects the flight to it.
+pub fn Desk.add_stop(edit self, island: Island) {
+  at = @selected(@plane())
+  @draft.plan.route(@plane()).insert_stop(at, island)
+  @select_later()
+}
+
+pub fn Desk.remove_stop(edit self) {
+  at = @selected_leg() else return
+  @draft.plan.route(@plane()).remove_stop(at)
+  @select_earlier()
+}
+
+pub fn Desk.move_stop_earlier(edit self) {
+  at = @selected_leg() else return
+  if at == 0 { return }
+  @draft.plan.route(@plane()).swap_stops(at - 1)
+  @select_earlier()
+}
+
+pub fn Desk.move_stop_later(edit self) {
+  at = @selected_leg() else return
+  if at + 1 == @leg_count() { return }
+  @draft.plan.route(@plane()).swap_stops(at)
+  @select_later()
+}
