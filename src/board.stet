@@ -1,8 +1,10 @@
-// One plane's column on the planning board: its flights in order, each with a gauge of its load.
+// One plane's column on the planning board: its flights in order, each with a gauge of its load and
+// its riders nested below it.
 import extra/tui { Frame, Run, Style }
 import ./clearance { Fault }
 import ./day { Day, clock }
 import ./desk { Desk }
+import ./journeys
 import ./look { run }
 import ./planes { Plane, allowance }
 import ./timetable { Flight }
@@ -21,7 +23,15 @@ fn blocks(desk: Desk, plane: Plane, columns: Int) -> List<List<Row>> {
   var found: List<List<Row>> = [[heading(desk.day(), plane, selected == 0, columns)]]
   for i, flight in planned.flown_by(plane) {
     fault = clearance.fault(desk.day(), flights, flight)
-    found.push([flight_row(desk.day(), flight, fault, selected == i + 1, columns)])
+    wait = desk.plan().route(plane).legs[i].wait
+    var block = List<Row>()
+    if wait > 0 {
+      block.push([run("   waits {wait} min at {flight.from.title}", look.faint)])
+    }
+
+    block.push(flight_row(desk.day(), flight, fault, selected == i + 1, columns))
+    block.append(rider_rows(desk.day(), flights, flight, columns))
+    found.push(block)
   }
 
   found
@@ -76,6 +86,23 @@ fn flight_row(today: Day, flight: Flight, fault: Fault?, is_selected: Bool, colu
 
   cells = (columns - text_columns).clamp(1, widest_gauge)
   start + gauge(flight.fuel, payload, allowed, cells, look.livery(flight.plane)) + [verdict]
+}
+
+fn rider_rows(today: Day, flights: [Flight], flight: Flight, columns: Int) -> List<Row> {
+  var rows = List<Row>()
+  for id, party in today.parties {
+    if not flight.carries(id) { continue }
+    is_there = journeys.miss(flight, party, id, flights) is none
+    rider =
+      run(" {id + 1} {party.name}", if is_there { look.livery(flight.plane) } else { look.bad })
+    if edit rows.last() is some(row) and tui.row_width(row) + rider.text.size < columns {
+      row.push(rider)
+    } else {
+      rows.push([run(if rows.is_empty() { "  └" } else { "   " }, look.faint), rider])
+    }
+  }
+
+  rows
 }
 
 // The runway's allowance as a bar, which fuel fills first, and then people and parcels.

@@ -1,10 +1,12 @@
 // One day's planning: the player's draft, the stop that she has selected, and her changes to it.
-import ./day { Day }
+import ./day { Day, PartyId }
 import ./islands { Island }
 import ./plan { Plan }
 import ./planes { Plane }
 import ./puzzle { Puzzle }
 import ./timetable { Flight, Timetable }
+
+const wait_step = 5
 
 // Each plane keeps its own selection, which is 0 for its base and n for its nth flight.
 data Draft { plan: Plan = Plan {}, plane: Plane = :pelican, selected: [Size; 2] = [0, 0] }
@@ -77,4 +79,27 @@ pub fn Desk.move_stop_later(edit self) {
   if at + 1 == @leg_count() { return }
   @draft.plan.route(@plane()).swap_stops(at)
   @select_later()
+}
+
+// Seats a party on the selected flight, or lets it off if it's already aboard.
+pub fn Desk.toggle_party(edit self, id: PartyId) {
+  party = @puzzle.day.parties.get(id) else return
+  at = @selected_leg() else return
+  edit route = @draft.plan.route(@draft.plane)
+  if route.legs[at].riders.has(id) {
+    route.let_off(at, id)
+  } else {
+    route.board(at, id, party.home)
+  }
+}
+
+pub fn Desk.wait_longer(edit self) {
+  at = @selected_leg() else return
+  @draft.plan.route(@plane()).legs[at].wait += wait_step
+}
+
+pub fn Desk.wait_less(edit self) {
+  at = @selected_leg() else return
+  edit leg = @draft.plan.route(@draft.plane).legs[at]
+  if leg.wait >= wait_step { leg.wait -= wait_step }
 }

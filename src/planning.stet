@@ -8,6 +8,7 @@ import ./desk { Desk }
 import ./islands { Island }
 import ./look { run }
 import ./planes { Plane }
+import ./travelers
 
 const lower_rows = 10
 
@@ -19,11 +20,17 @@ pub fn show(edit app: App) {
     }
   })
 
-  ui.canvas(height: :fixed(lower_rows), (edit frame) => {
-    airfields.draw(edit frame, app.desk.plane(), app.desk.selected_island())
+  ui.row(height: :fixed(lower_rows), () => {
+    ui.canvas(
+      width: :fixed(travelers.columns),
+      (edit frame) => travelers.draw(edit frame, app.desk),
+    )
+    ui.canvas(
+      (edit frame) => airfields.draw(edit frame, app.desk.plane(), app.desk.selected_island())
+    )
   })
 
-  ui.label(" a-h stop  x remove  [ ] move  q quit", style: look.faint)
+  ui.label(" a-h stop  1-9 seat  x remove  [ ] move  + - wait  q quit", style: look.faint)
   edit_keys(edit app.desk)
 }
 
@@ -58,4 +65,9 @@ fn edit_keys(edit desk: Desk) {
 
   if ui.is_pressed(:char('[')) { desk.move_stop_earlier() }
   if ui.is_pressed(:char(']')) { desk.move_stop_later() }
+  if ui.is_pressed(:char('+')) or ui.is_pressed(:char('=')) { desk.wait_longer() }
+  if ui.is_pressed(:char('-')) { desk.wait_less() }
+  for id, digit in "123456789".bytes {
+    if ui.is_pressed(:char(Char(digit))) { desk.toggle_party(id) }
+  }
 }

@@ -53,12 +53,45 @@ test "a long route scrolls to the selected flight" {
 }
 
 test "the airfields are listed from the selected stop" {
-  expect screen_after(1, "").contains("g Galleon        37       940  fuel lit")
-  expect screen_after(1, "").contains("f Frigate       can't land")
-  expect screen_after(1, "{right}a").contains("f Frigate        36       380")
+  expect screen_after(1, "").contains("g Galleon       37      940  fuel lit")
+  expect screen_after(1, "").contains("f Frigate      can't land")
+  expect screen_after(1, "{right}a").contains("f Frigate       36      380")
 }
 
 test "a terminal that's too small says so" {
   var game = Game(1, (79, 24))
   expect game.press("").contains("at least 80 by 24")
+}
+
+test "a digit nests a party under the flights that take it home, and again lets it off" {
+  screen = screen_after(2, "cba{up}2")
+  expect screen.count("└ 2 Lobsters") == 2 and screen.contains("30 C→A         ✓ 17:44")
+  expect screen_after(2, "cba{up}2{down}2").contains("30 C→A         at B")
+  expect screen_after(2, "cba{up}22") == screen_after(2, "cba{up}")
+}
+
+test "a digit that names no party, or has no flight to go on, seats nobody" {
+  expect screen_after(1, "b9") == screen_after(1, "b")
+  expect not screen_after(1, "1b").contains("└")
+}
+
+test "the other order of stops makes room for the same people" {
+  keys = "bca2{up}1"
+  expect screen_after(2, keys).contains("44 kg over")
+  expect screen_after(2, "{keys}[{down}2").contains("7 kg free")
+}
+
+test "a connection is missed until the second plane waits for it" {
+  keys = "ca1{right}af1"
+  expect screen_after(3, keys + "+++").contains("1 not there")
+  expect screen_after(3, keys + "+++").contains("170 C→F         missed")
+  screen = screen_after(3, keys + "+++++-")
+  expect screen.contains("waits 20 min at Anselm") and screen.contains("170 C→F         ✓ 17:35")
+}
+
+test "riders that don't fit on one row go on to the next" {
+  screen = screen_after(12, "g123456789")
+  for id, party in calendar.puzzle_for(12).day.parties {
+    expect screen.count("{id + 1} {party.name}") == 2
+  }
 }
