@@ -8,6 +8,7 @@ import ./desk { Desk }
 import ./islands { Island }
 import ./look { run }
 import ./planes { Plane }
+import ./status
 import ./travelers
 
 const lower_rows = 10
@@ -30,6 +31,7 @@ pub fn show(edit app: App) {
     )
   })
 
+  for line in status.lines(app.desk) { ui.label(" {line.text}", style: line.style) }
   ui.label(" a-h stop  1-9 seat  x remove  [ ] move  + - wait  q quit", style: look.faint)
   edit_keys(edit app.desk)
 }

@@ -95,3 +95,26 @@ test "riders that don't fit on one row go on to the next" {
     expect screen.count("{id + 1} {party.name}") == 2
   }
 }
+
+test "the selected flight's load and fuel are added up" {
+  screen = screen_after(2, "cba{up}2")
+  expect screen.contains("To Bellerive, 0 of 8 seats: 30 kg + 228 fuel, and Conch Cay allows 540.")
+  expect screen.contains("Fuel 228 kg = 75 for this flight + 63 to go on to a pump + 90 reserve.")
+  expect screen_after(1, "g").contains("Fuel 201 kg = 111 for this flight + 90 reserve.")
+}
+
+test "each fault is explained" {
+  (number, keys, explanation) = each(
+    (1, "a", "Pelican is already at Anselm. Press x to remove this stop."),
+    (1, "f", "Pelican can't use the runway at Frigate, but Tern can."),
+    (1, "bcb", "Conch Cay has no lights, and closes at 17:50."),
+    (3, "chd{up}{up}", "The next pump is too far: Pelican's tank holds 420 kg."),
+    (3, "{right}ag4", "6 people don't fit in 5 seats, and a party can't be split."),
+    (2, "bca{up}1", "44 kg overweight: 430 kg + 234 fuel, and Bellerive allows 620."),
+    (1, "b2", "Okoro will be at Bellerive, and this flight leaves from Anselm."),
+    (3, "g4", "Steel band won't be ready until 17:10. Press + to wait."),
+    (3, "ca1{right}af1", "Marchand won't land at Anselm until 16:56. Press + to leave after that."),
+    (1, "b1{right}h1", "Baptiste will be on another flight until 17:06."),
+  )
+  expect screen_after(number, keys).contains(explanation)
+}
