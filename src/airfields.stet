@@ -3,6 +3,8 @@ import extra/tui { Frame, Style }
 import ./islands { Island }
 import ./planes { Plane, allowance }
 
+pub const columns = 38
+
 pub fn draw(edit frame: Frame, plane: Plane, from: Island) {
   heading = "{plane.title} from {from.letter()}"
   frame.put(0, 0, "{heading.pad_end(14)} min lifts kg", Style { dim: true })

@@ -1,8 +1,10 @@
 // The planning screen, and its keys.
 import extra/term_ui as ui
+import extra/tui { Style }
 import ./airfields
 import ./app { App }
 import ./board
+import ./chart { Track }
 import ./day { clock }
 import ./desk { Desk }
 import ./islands { Island }
@@ -11,9 +13,15 @@ import ./planes { Plane }
 import ./status
 import ./travelers
 
-const lower_rows = 10
+// The header, the status and the keys.
+const fixed_rows = 4
+const min_lower_rows = 10
+const max_lower_rows = 18
 
-pub fn show(edit app: App) {
+// The lower half grows only once the board has this many rows.
+const roomy_board_rows = 16
+
+pub fn show(edit app: App, columns: Int, rows: Int) {
   header(app)
   ui.row(height: :fill, () => {
     for plane in Plane.all {
@@ -21,19 +29,24 @@ pub fn show(edit app: App) {
     }
   })
 
+  lower_rows = (rows - fixed_rows - roomy_board_rows).clamp(min_lower_rows, max_lower_rows)
   ui.row(height: :fixed(lower_rows), () => {
     ui.canvas(
       width: :fixed(travelers.columns),
       (edit frame) => travelers.draw(edit frame, app.desk),
     )
-    ui.canvas(
-      (edit frame) => airfields.draw(edit frame, app.desk.plane(), app.desk.selected_island())
-    )
+    has_room_for_both = columns >= travelers.columns + 2 * airfields.columns
+    if has_room_for_both or not app.shows_airfields { routes_chart(app.desk) }
+    if has_room_for_both or app.shows_airfields { airfield_table(app.desk) }
   })
 
   for line in status.lines(app.desk) { ui.label(" {line.text}", style: line.style) }
-  ui.label(" a-h stop  1-9 seat  x remove  [ ] move  + - wait  q quit", style: look.faint)
+  ui.label(
+    " a-h stop  1-9 seat  x remove  [ ] move  + - wait  Tab runways  q quit",
+    style: look.faint,
+  )
   edit_keys(edit app.desk)
+  if ui.is_pressed(:tab) { app.shows_airfields = not app.shows_airfields }
 }
 
 fn header(app: App) {
@@ -46,6 +59,30 @@ fn header(app: App) {
       ),
     ],
     wraps: false,
+  )
+}
+
+fn routes_chart(desk: Desk) {
+  var tracks = desk.timetable().flights().map(flight => Track {
+    from: flight.from,
+    to: flight.to,
+    style: Style { color: look.color(flight.plane), dim: true },
+  })
+
+  if desk.selected_flight() is some(flight) {
+    tracks.push(Track { from: flight.from, to: flight.to, style: look.livery(flight.plane) })
+  }
+
+  ui.column(width: :fill, () => {
+    ui.label(chart.legend, style: look.faint)
+    ui.canvas((edit frame) => chart.draw(edit frame, tracks))
+  })
+}
+
+fn airfield_table(desk: Desk) {
+  ui.canvas(
+    width: :fixed(airfields.columns),
+    (edit frame) => airfields.draw(edit frame, desk.plane(), desk.selected_island()),
   )
 }
 

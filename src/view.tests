@@ -53,9 +53,9 @@ test "a long route scrolls to the selected flight" {
 }
 
 test "the airfields are listed from the selected stop" {
-  expect screen_after(1, "").contains("g Galleon       37      940  fuel lit")
-  expect screen_after(1, "").contains("f Frigate      can't land")
-  expect screen_after(1, "{right}a").contains("f Frigate       36      380")
+  expect screen_after(1, "\t").contains("g Galleon       37      940  fuel lit")
+  expect screen_after(1, "\t").contains("f Frigate      can't land")
+  expect screen_after(1, "\t{right}a").contains("f Frigate       36      380")
 }
 
 test "a terminal that's too small says so" {
@@ -117,4 +117,11 @@ test "each fault is explained" {
     (1, "b1{right}h1", "Baptiste will be on another flight until 17:06."),
   )
   expect screen_after(number, keys).contains(explanation)
+}
+
+test "Tab swaps the chart and the airfields, and a wide terminal has both" {
+  expect screen_after(1, "").contains("◆Galleon") and not screen_after(1, "").contains("lifts kg")
+  expect not screen_after(1, "\t").contains("◆Galleon")
+  var game = Game(1, (118, 24))
+  expect game.press("").contains("◆Galleon") and game.press("").contains("lifts kg")
 }
