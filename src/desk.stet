@@ -1,9 +1,11 @@
 // One day's planning: the player's draft, the stop that she has selected, and her changes to it.
+import ./clearance { Cleared }
 import ./day { Day, PartyId }
 import ./islands { Island }
 import ./plan { Plan }
 import ./planes { Plane }
 import ./puzzle { Puzzle }
+import ./score
 import ./timetable { Flight, Timetable }
 
 const wait_step = 5
@@ -11,7 +13,12 @@ const wait_step = 5
 // Each plane keeps its own selection, which is 0 for its base and n for its nth flight.
 data Draft { plan: Plan = Plan {}, plane: Plane = :pelican, selected: [Size; 2] = [0, 0] }
 
-pub type Desk { pub readonly puzzle: Frozen<Puzzle>, draft: Draft = Draft {} }
+pub type Desk {
+  pub readonly puzzle: Frozen<Puzzle>,
+  // The most points of any plan that she has flown.
+  pub readonly best: Int? = none,
+  draft: Draft = Draft {},
+}
 
 pub fn Desk.new(take puzzle: Puzzle) -> Desk { Desk { puzzle: Frozen.of(puzzle) } }
 
@@ -37,7 +44,7 @@ pub fn Desk.selected_island(self) -> Island { @selected_flight()?.to else @day()
 
 fn Desk.leg_count(self) -> Size { @plan().route(@plane()).legs.size }
 
-pub fn Desk.select(edit self, plane: Plane, stop: Size) {
+fn Desk.select(edit self, plane: Plane, stop: Size) {
   require stop <= @plan().route(plane).legs.size
 
   @draft.plane = plane
@@ -102,4 +109,22 @@ pub fn Desk.wait_less(edit self) {
   at = @selected_leg() else return
   edit leg = @draft.plan.route(@draft.plane).legs[at]
   if leg.wait >= wait_step { leg.wait -= wait_step }
+}
+
+pub fn Desk.grounded_flights(self) -> List<Flight> {
+  flights = @timetable().flights()
+  flights.filter(flight => clearance.fault(@day(), flights, flight) is not none)
+}
+
+// Scores the plan, if it can be flown. If not, this selects the first flight that's grounded.
+pub fn Desk.dispatch(edit self) -> Cleared? {
+  if clearance.clear(@day(), @plan()) is some(cleared) {
+    @best = max(@best else 0, score.points(cleared))
+    return cleared
+  }
+
+  first = @grounded_flights().min_by(flight => flight.leaves) else panic("the plan has a fault")
+  leg = @timetable().flown_by(first.plane).find(first) else panic("the flight is in the plan")
+  @select(first.plane, leg + 1)
+  none
 }

@@ -1,15 +1,18 @@
 // The planning screen, and its keys.
 import extra/term_ui as ui
-import extra/tui { Style }
+import extra/tui { Run, Style }
 import ./airfields
 import ./app { App }
 import ./board
 import ./chart { Track }
+import ./clearance
 import ./day { clock }
 import ./desk { Desk }
 import ./islands { Island }
 import ./look { run }
 import ./planes { Plane }
+import ./results
+import ./score
 import ./status
 import ./travelers
 
@@ -42,24 +45,40 @@ pub fn show(edit app: App, columns: Int, rows: Int) {
 
   for line in status.lines(app.desk) { ui.label(" {line.text}", style: line.style) }
   ui.label(
-    " a-h stop  1-9 seat  x remove  [ ] move  + - wait  Tab runways  q quit",
+    " a-h stop  1-9 seat  x remove  [ ] move  + - wait  Tab runways  Enter fly",
     style: look.faint,
   )
   edit_keys(edit app.desk)
+  if ui.is_pressed(:enter) { app.fly() }
   if ui.is_pressed(:tab) { app.shows_airfields = not app.shows_airfields }
 }
 
 fn header(app: App) {
-  ui.styled_text(
-    runs: [
-      run(" Day {app.number}: {app.desk.puzzle.title}", look.strong),
-      run(
-        "   {clock(app.desk.day().opens)} to sunset at {clock(app.desk.day().sunset)}",
-        look.fuel,
-      ),
-    ],
-    wraps: false,
+  today = app.desk.day()
+  stars = if app.desk.best is some(best) {
+    results.star_row(score.stars(best, score.full_marks(today)))
+  } else {
+    ""
+  }
+
+  ui.row(padding: (1, 0), () => {
+    ui.styled_text(
+      [run("Day {app.number}: {app.desk.puzzle.title} ", look.strong), run(stars, look.fuel)],
+      wraps: false,
+      width: :fixed(30),
+    )
+    ui.label("{clock(today.opens)} to sunset {clock(today.sunset)}", style: look.fuel)
+    ui.styled_text([prospects(app.desk)], wraps: false, align: :right, width: :fill)
+  })
+}
+
+fn prospects(desk: Desk) -> Run {
+  cleared = clearance.clear(desk.day(), desk.plan()) else return run(
+    "{desk.grounded_flights().size.with_noun("flight", "flights")} grounded",
+    look.bad,
   )
+
+  run("{score.points(cleared)} of {score.full_marks(desk.day())} points", look.good)
 }
 
 fn routes_chart(desk: Desk) {

@@ -1,5 +1,6 @@
 // The list of the day's parties, and where the plan leaves each one.
 import extra/tui { Frame, Run, Style }
+import ./clearance
 import ./day { Day, Party, PartyId, clock }
 import ./desk { Desk }
 import ./journeys
@@ -37,10 +38,13 @@ fn booking(today: Day, party: Party) -> Text {
 
 fn progress(today: Day, id: PartyId, flights: [Flight]) -> Run {
   party = today.parties[id]
-  if flights.any(
-    flight => flight.carries(id) and journeys.miss(flight, party, id, flights) is not none
-  ) {
+  rides = flights.filter(flight => flight.carries(id))
+  if rides.any(flight => journeys.miss(flight, party, id, flights) is not none) {
     return run("missed", look.bad)
+  }
+
+  if rides.any(flight => clearance.fault(today, flights, flight) is not none) {
+    return run("grounded", look.bad)
   }
 
   match score.outcome(today, flights, id) {

@@ -2,6 +2,7 @@
 import extra/term_ui as ui
 import ./app { App }
 import ./planning
+import ./results
 
 const min_columns = 80
 const min_rows = 24
@@ -12,7 +13,10 @@ pub fn show(edit app: App) {
     if columns < min_columns or rows < min_rows {
       ui.text("Please make the terminal at least {min_columns} by {min_rows}, or press q to quit.")
     } else {
-      planning.show(edit app, columns, rows)
+      match copy app.phase {
+        :planning => planning.show(edit app, columns, rows)
+        :results(flown) => results.show(edit app, flown)
+      }
     }
   })
 

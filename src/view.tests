@@ -125,3 +125,31 @@ test "Tab swaps the chart and the airfields, and a wide terminal has both" {
   var game = Game(1, (118, 24))
   expect game.press("").contains("◆Galleon") and game.press("").contains("lifts kg")
 }
+
+// Wins the first day.
+const first_rounds = "b1a2{right}h3g4"
+
+test "flying the day shows who got home, and the score" {
+  screen = screen_after(1, "{first_rounds}\r")
+  expect screen.contains("+30  Baptiste    for Bellerive  home at 17:06")
+  expect screen.contains("★★★  65 of 65 points")
+}
+
+test "those who don't get home before sunset score nothing" {
+  screen = screen_after(1, "e1{right}h3++g4++\r")
+  expect screen.contains("stranded at Esperance") and screen.contains("still at Bellerive")
+  expect screen.contains("home after dark, at 17:53") and screen.contains("☆☆☆  5 of 65 points")
+}
+
+test "a plan with a fault isn't flown, and the first fault is selected" {
+  screen = screen_after(2, "bca{up}1{right}cg\r")
+  expect screen.contains("4 flights grounded") and screen.contains("▸16:15 G→C")
+  expect screen.contains("430 B→A         grounded")
+}
+
+test "the day keeps its best stars, and its plan" {
+  var game = Game(1)
+  expect game.press("{first_rounds}\r\r").contains("First rounds ★★★")
+  screen = game.press("x\r\r")
+  expect screen.contains("First rounds ★★★") and screen.contains("55 of 65 points")
+}

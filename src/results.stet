@@ -1,0 +1,53 @@
+// The end of the day: who got home, and the score.
+import extra/term_ui as ui
+import extra/tui { Run }
+import ./app { App }
+import ./clearance { Cleared }
+import ./day { clock }
+import ./look { run }
+import ./score { Outcome, Stars }
+
+pub fn star_row(stars: Stars) -> Text { "★".repeat(stars) + "☆".repeat(3 - stars) }
+
+table verdict(stars: Stars) -> Str {
+  0    => "The waiting rooms are still full."
+  1    => "A lot of people are looking for a bed tonight."
+  2    => "Nearly! Is there a way to get the rest home?"
+  else => "Everyone is home before sunset."
+}
+
+pub fn show(edit app: App, flown: Cleared) {
+  points = score.points(flown)
+  possible = score.full_marks(flown.day)
+  stars = score.stars(points, possible)
+  flights = flown.timetable.flights()
+  ui.column(height: :fill, padding: (4, 1), () => {
+    ui.label("Day {app.number}: the sun set at {clock(flown.day.sunset)}", style: look.strong)
+    ui.label("")
+    for id, party in flown.day.parties {
+      outcome = score.outcome(flown.day, flights, id)
+      earned = if outcome is :home(_) { "+{score.worth(party)}" } else { "" }
+      ui.styled_text([
+        run("{earned.pad_start(4)}  ", look.good),
+        run("{party.name.pad_end(11)} for {party.home.title.pad_end(11)}"),
+        fate(outcome, party.from.title),
+      ])
+    }
+
+    ui.label("")
+    ui.label("{star_row(stars)}  {points} of {possible} points", style: look.fuel)
+    ui.label(verdict(stars))
+  })
+
+  ui.label(" Enter back to the plan  q quit", style: look.faint)
+  if ui.is_pressed(:enter) or ui.is_pressed(:escape) { app.back_to_planning() }
+}
+
+fn fate(outcome: Outcome, origin: Str) -> Run {
+  match outcome {
+    :home(time) => run("home at {clock(time)}", look.good)
+    :home_after_dark(time) => run("home after dark, at {clock(time)}", look.bad)
+    :left_at(island) => run("stranded at {island.title}", look.bad)
+    :never_left => run("still at {origin}", look.faint)
+  }
+}
