@@ -1,9 +1,10 @@
 // The state of the game, and what the player can do to it. It knows nothing about the screen.
 import ./calendar { DayNumber }
 import ./clearance { Cleared }
+import ./day { Time }
 import ./desk { Desk }
 
-pub type Phase = planning | results(Frozen<Cleared>)
+pub type Phase = planning | flying(Frozen<Cleared>, Time) | results(Frozen<Cleared>)
 
 pub type App {
   pub readonly number: DayNumber,
@@ -15,7 +16,23 @@ pub type App {
 pub fn App.new(number: DayNumber) -> App { App { number, desk: Desk(calendar.puzzle_for(number)) } }
 
 pub fn App.fly(edit self) {
-  if @desk.dispatch() is some(cleared) { @phase = :results(Frozen.of(cleared)) }
+  if @desk.dispatch() is some(cleared) { @phase = :flying(Frozen.of(cleared), @desk.day().opens) }
+}
+
+// How long the chart stays up after the last landing, in the day's minutes.
+const pause_at_the_end = 12
+
+pub fn App.pass_a_minute(edit self) {
+  :flying(flown, now) = copy @phase else return
+  if flown.timetable.flights().any(flight => now < flight.lands + pause_at_the_end) {
+    @phase = :flying(flown, now + 1)
+  } else {
+    @skip_to_results()
+  }
+}
+
+pub fn App.skip_to_results(edit self) {
+  if copy @phase is :flying(flown, _) { @phase = :results(flown) }
 }
 
 pub fn App.back_to_planning(edit self) { @phase = :planning }

@@ -7,7 +7,6 @@ pub const legend = "◆ fuel, lit  ● lit  ○ unlit"
 
 const width_km = 180
 const height_km = 80
-const island_radius_km = 6
 
 // Room to the right of the last island for its name.
 const label_columns = 11
@@ -43,7 +42,7 @@ pub fn mark(edit frame: Frame, track: Track, text: Str) {
   frame.put(dot.x / 2, dot.y / 4, text, Style { ..track.style, bold: true, reverse: true })
 }
 
-fn margin(frame: Frame) -> (Int, Int) { (1 + frame.columns / 40, frame.rows / 12) }
+fn margin(frame: Frame) -> (Int, Int) { (1 + frame.columns / 16, frame.rows / 12) }
 
 // The middle of the cell that the island's airstrip is in.
 fn place(frame: Frame, island: Island) -> Dot {
@@ -66,16 +65,17 @@ fn line(from: Dot, to: Dot) -> List<Dot> {
   List.filled_by(steps + 1, step => part_way(from, to, step, steps))
 }
 
-// A blob of land, with a ragged coast that's the same each time.
+// A blob of land, which lies west of the airstrip so that the name doesn't hide it.
 fn outline(frame: Frame, island: Island) -> List<Dot> {
   middle = place(frame, island)
-  radius =
-    island_radius_km * min(frame.columns * 2 * 80 / width_km, frame.rows * 4 * 80 / height_km) / 80
+  radius = min(frame.columns / 20, frame.rows / 3)
   var dots = List<Dot>()
   for y in -radius..=radius {
     for x in -2 * radius..=2 * radius {
       coast = radius * radius + (x * 7 + y * 13 + island.east).floor_mod(2 * radius + 1) - radius
-      if x * x / 2 + y * y * 2 <= coast { dots.push(Dot { x: middle.x + x, y: middle.y + y }) }
+      if x * x / 2 + y * y * 2 <= coast {
+        dots.push(Dot { x: middle.x - radius + x, y: middle.y + y })
+      }
     }
   }
 
@@ -98,7 +98,7 @@ fn paint(edit frame: Frame, dots: [Dot], style: Style) {
 
 fn draw_sea(edit frame: Frame) {
   for row in 0..frame.rows {
-    for column in (row * row * 7 + 3) % 23..frame.columns by 23 { frame.put(column, row, "~", sea) }
+    for column in (row * row * 7 + 3) % 31..frame.columns by 31 { frame.put(column, row, "~", sea) }
   }
 }
 

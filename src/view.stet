@@ -1,6 +1,7 @@
 // Chooses the screen to show.
 import extra/term_ui as ui
 import ./app { App }
+import ./flying
 import ./planning
 import ./results
 
@@ -15,6 +16,7 @@ pub fn show(edit app: App) {
     } else {
       match copy app.phase {
         :planning => planning.show(edit app, columns, rows)
+        :flying(flown, now) => flying.show(edit app, flown, now)
         :results(flown) => results.show(edit app, flown)
       }
     }

@@ -17,6 +17,16 @@ fn Game.press(edit self, keys: Str) -> Text {
   @session.render((edit provider) => with ui.View = edit provider { show(edit @app) }).text()
 }
 
+// Lets some of the day's minutes pass, and returns the text on the screen.
+fn Game.watch(edit self, minutes: Int) -> Text {
+  for _ in 0..minutes {
+    @session.advance(flying.minute)
+    _ = @press("")
+  }
+
+  @press("")
+}
+
 fn screen_after(number: DayNumber, keys: Str) -> Text {
   var game = Game(number)
   game.press(keys)
@@ -130,13 +140,13 @@ test "Tab swaps the chart and the airfields, and a wide terminal has both" {
 const first_rounds = "b1a2{right}h3g4"
 
 test "flying the day shows who got home, and the score" {
-  screen = screen_after(1, "{first_rounds}\r")
+  screen = screen_after(1, "{first_rounds}\r\r")
   expect screen.contains("+30  Baptiste    for Bellerive  home at 17:06")
   expect screen.contains("★★★  65 of 65 points")
 }
 
 test "those who don't get home before sunset score nothing" {
-  screen = screen_after(1, "e1{right}h3++g4++\r")
+  screen = screen_after(1, "e1{right}h3++g4++\r\r")
   expect screen.contains("stranded at Esperance") and screen.contains("still at Bellerive")
   expect screen.contains("home after dark, at 17:53") and screen.contains("☆☆☆  5 of 65 points")
 }
@@ -149,7 +159,22 @@ test "a plan with a fault isn't flown, and the first fault is selected" {
 
 test "the day keeps its best stars, and its plan" {
   var game = Game(1)
-  expect game.press("{first_rounds}\r\r").contains("First rounds ★★★")
-  screen = game.press("x\r\r")
+  expect game.press("{first_rounds}\r\r\r").contains("First rounds ★★★")
+  screen = game.press("x\r\r\r")
   expect screen.contains("First rounds ★★★") and screen.contains("55 of 65 points")
+}
+
+test "the day plays out on the radio, and ends with the score" {
+  var game = Game(1)
+  expect game.press("{first_rounds}\r").contains("16:45  Pelican leaves Anselm with Baptiste.")
+  expect not game.watch(20).contains("brings Baptiste")
+  expect game.watch(1).contains("17:06  Pelican brings Baptiste home to Bellerive.")
+  expect game.watch(60).contains("65 of 65 points")
+}
+
+test "a plane can fly on between lit airports after the sun has set" {
+  var game = Game(1)
+  _ = game.press("ga\r")
+  expect game.watch(64).contains("☼ sunset 17:50")
+  expect game.watch(1).contains("The unlit airstrips are closed.")
 }

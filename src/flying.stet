@@ -1,0 +1,109 @@
+// Plays the day out on the chart, a minute at a time, with the planes' radio calls below it.
+import extra/term_ui as ui
+import extra/tui { Run, Style }
+import ./app { App }
+import ./chart { Track }
+import ./clearance { Cleared }
+import ./day { Day, Time, clock }
+import ./look { run }
+import ./planes { Plane }
+import ./timetable { Flight }
+
+// The real time that each of the day's minutes takes.
+pub const minute = 100ms
+
+const radio_rows = 5
+const sky_columns = 48
+
+data Call { time: Time, line: Run }
+
+pub fn show(edit app: App, flown: Cleared, now: Time) {
+  ui.styled_text(sky(flown.day, now), wraps: false)
+  ui.canvas((edit frame) => {
+    flights = flown.timetable.flights().filter(flight => flight.leaves <= now)
+    chart.draw(edit frame, flights.map(flight => track(flight, now)))
+    for plane in Plane.all {
+      chart.mark(edit frame, position(flown, plane, now), plane.title[..1])
+    }
+  })
+
+  ui.column(height: :fixed(radio_rows), () => {
+    for call in radio(flown).filter(each => each.time <= now).last_items(radio_rows) {
+      ui.label(" {clock(call.time)}  {call.line.text}", style: call.line.style)
+    }
+  })
+
+  ui.label(" Enter skip to the score  q quit", style: look.faint)
+  if ui.is_pressed(:enter) or ui.is_pressed(:escape) { app.skip_to_results() }
+  if ui.every("minute", minute) { app.pass_a_minute() }
+}
+
+// The clock, and the sun on its way to the horizon.
+fn sky(today: Day, now: Time) -> List<Run> {
+  time = run(" {clock(now)}  ", look.strong)
+  if now >= today.sunset {
+    return [time, run("☾ The unlit airstrips are closed.", look.faint)]
+  }
+
+  passed = (now - today.opens) * sky_columns / (today.sunset - today.opens)
+  [
+    time,
+    run("·".repeat(passed), look.faint),
+    run("☼" + "─".repeat(sky_columns - passed - 1) + " sunset {clock(today.sunset)}", look.fuel),
+  ]
+}
+
+fn track(flight: Flight, now: Time) -> Track {
+  Track {
+    from: flight.from,
+    to: flight.to,
+    style: Style { color: look.color(flight.plane), dim: now >= flight.lands },
+    flown: min(now, flight.lands) - flight.leaves,
+    length: flight.lands - flight.leaves,
+  }
+}
+
+// A track that ends where the plane is.
+fn position(flown: Cleared, plane: Plane, now: Time) -> Track {
+  if flown.timetable.flown_by(plane).last_where(flight => flight.leaves <= now) is some(latest) {
+    return Track { ..track(latest, now), style: look.livery(plane) }
+  }
+
+  base = flown.day.base(plane)
+  Track { from: base, to: base, style: look.livery(plane) }
+}
+
+// Every call of the day, in order.
+fn radio(flown: Cleared) -> List<Call> {
+  flown.timetable.flights()
+    .flat_map(flight => calls(flown.day, flight))
+    .sorted_by(call => call.time)
+}
+
+fn calls(today: Day, flight: Flight) -> List<Call> {
+  name = flight.plane.title
+  riders = flight.riders.map(id => today.parties[id])
+  load = if riders.is_empty() {
+    "empty"
+  } else {
+    "with {riders.map(party => party.name).join(", ")}"
+  }
+
+  home = riders.filter(party => party.home == flight.to).map(party => party.name)
+  landing = if home.is_empty() {
+    run(
+      "{name} lands at {flight.to.title}, with {flight.fuel - flight.burn()} kg of fuel.",
+      look.livery(flight.plane),
+    )
+  } else {
+    run("{name} brings {home.join(", ")} home to {flight.to.title}.", look.good)
+  }
+
+  [
+    Call {
+      time: flight.leaves,
+      line: run("{name} leaves {flight.from.title} {load}.", look.livery(flight.plane)),
+    },
+    Call { time: flight.lands, line: landing },
+  ]
+}
