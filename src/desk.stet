@@ -18,6 +18,7 @@ pub type Desk {
   // The most points of any plan that she has flown.
   pub readonly best: Int? = none,
   draft: Draft = Draft {},
+  past: List<Frozen<Draft>> = [],
 }
 
 pub fn Desk.new(take puzzle: Puzzle) -> Desk { Desk { puzzle: Frozen.of(puzzle) } }
@@ -64,12 +65,14 @@ pub fn Desk.select_later(edit self) {
 // Adds a stop after the selected one, and selects the flight to it.
 pub fn Desk.add_stop(edit self, island: Island) {
   at = @selected(@plane())
+  @remember()
   @draft.plan.route(@plane()).insert_stop(at, island)
   @select_later()
 }
 
 pub fn Desk.remove_stop(edit self) {
   at = @selected_leg() else return
+  @remember()
   @draft.plan.route(@plane()).remove_stop(at)
   @select_earlier()
 }
@@ -77,6 +80,7 @@ pub fn Desk.remove_stop(edit self) {
 pub fn Desk.move_stop_earlier(edit self) {
   at = @selected_leg() else return
   if at == 0 { return }
+  @remember()
   @draft.plan.route(@plane()).swap_stops(at - 1)
   @select_earlier()
 }
@@ -84,6 +88,7 @@ pub fn Desk.move_stop_earlier(edit self) {
 pub fn Desk.move_stop_later(edit self) {
   at = @selected_leg() else return
   if at + 1 == @leg_count() { return }
+  @remember()
   @draft.plan.route(@plane()).swap_stops(at)
   @select_later()
 }
@@ -92,6 +97,7 @@ pub fn Desk.move_stop_later(edit self) {
 pub fn Desk.toggle_party(edit self, id: PartyId) {
   party = @puzzle.day.parties.get(id) else return
   at = @selected_leg() else return
+  @remember()
   edit route = @draft.plan.route(@draft.plane)
   if route.legs[at].riders.has(id) {
     route.let_off(at, id)
@@ -102,13 +108,27 @@ pub fn Desk.toggle_party(edit self, id: PartyId) {
 
 pub fn Desk.wait_longer(edit self) {
   at = @selected_leg() else return
+  @remember()
   @draft.plan.route(@plane()).legs[at].wait += wait_step
 }
 
 pub fn Desk.wait_less(edit self) {
   at = @selected_leg() else return
-  edit leg = @draft.plan.route(@draft.plane).legs[at]
-  if leg.wait >= wait_step { leg.wait -= wait_step }
+  if @plan().route(@plane()).legs[at].wait < wait_step { return }
+  @remember()
+  @draft.plan.route(@plane()).legs[at].wait -= wait_step
+}
+
+pub fn Desk.start_over(edit self) {
+  if @plan() == Plan {} { return }
+  @remember()
+  @draft = Draft {}
+}
+
+fn Desk.remember(edit self) { @past.push(Frozen.of(@draft)) }
+
+pub fn Desk.undo(edit self) {
+  if @past.pop() is some(earlier) { @draft = earlier }
 }
 
 pub fn Desk.grounded_flights(self) -> List<Flight> {

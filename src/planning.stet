@@ -45,7 +45,7 @@ pub fn show(edit app: App, columns: Int, rows: Int) {
 
   for line in status.lines(app.desk) { ui.label(" {line.text}", style: line.style) }
   ui.label(
-    " a-h stop  1-9 seat  x remove  [ ] move  + - wait  Tab runways  Enter fly",
+    " a-h stop  1-9 seat  x remove  [ ] move  + - wait  u undo  Enter fly",
     style: look.faint,
   )
   edit_keys(edit app.desk)
@@ -125,6 +125,8 @@ fn edit_keys(edit desk: Desk) {
   if ui.is_pressed(:char(']')) { desk.move_stop_later() }
   if ui.is_pressed(:char('+')) or ui.is_pressed(:char('=')) { desk.wait_longer() }
   if ui.is_pressed(:char('-')) { desk.wait_less() }
+  if ui.is_pressed(:char('u')) { desk.undo() }
+  if ui.is_pressed(:char('r')) { desk.start_over() }
   for id, digit in "123456789".bytes {
     if ui.is_pressed(:char(Char(digit))) { desk.toggle_party(id) }
   }

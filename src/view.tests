@@ -178,3 +178,18 @@ test "a plane can fly on between lit airports after the sun has set" {
   expect game.watch(64).contains("☼ sunset 17:50")
   expect game.watch(1).contains("The unlit airstrips are closed.")
 }
+
+test "u takes back each kind of change" {
+  keys = "cba{up}2+"
+  expect screen_after(2, keys + each("g", "x", "[", "]", "1", "2", "+", "-", "r") + "u")
+    == screen_after(2, keys)
+}
+
+test "u passes over keys that changed nothing, and stops at the start" {
+  expect screen_after(2, "b-9[]u") == screen_after(2, "")
+  expect screen_after(2, "brruuu") == screen_after(2, "")
+}
+
+test "r clears both planes' routes" {
+  expect screen_after(1, "{first_rounds}r") == screen_after(1, "")
+}
