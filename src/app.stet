@@ -10,10 +10,25 @@ pub type App {
   pub readonly number: DayNumber,
   pub readonly phase: Phase = :planning,
   pub desk: Desk,
+  // The other days that she has opened, as she left them.
+  shelved: Map<DayNumber, Frozen<Desk>> = Map(),
   pub shows_airfields: Bool = false,
 }
 
 pub fn App.new(number: DayNumber) -> App { App { number, desk: Desk(calendar.puzzle_for(number)) } }
+
+// Goes forward or back through the year, which wraps around.
+pub fn App.turn_to_day(edit self, days_later: Int) {
+  @shelved[@number] = Frozen.of(@desk)
+  @number = (@number - 1 + days_later).floor_mod(calendar.last_day) + 1
+  @desk = if @shelved.swap_remove(@number) is some(kept) {
+    kept
+  } else {
+    Desk(calendar.puzzle_for(@number))
+  }
+
+  @phase = :planning
+}
 
 pub fn App.fly(edit self) {
   if @desk.dispatch() is some(cleared) { @phase = :flying(Frozen.of(cleared), @desk.day().opens) }

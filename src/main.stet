@@ -7,10 +7,15 @@ import screen_io { ScreenIo }
 import terminal
 import extra/term_ui as ui
 import ./app { App }
+import ./calendar { DayNumber }
 import ./view
 
 // Dispatch two small planes, and get everyone home before sunset.
-data Options is cli.Cli {}
+data Options {
+  day: DayNumber = 1,  // the day to start on, from 1 to 365
+}
+
+Options is cli.Cli { day as "--day N" }
 
 // How long the program has to finish after a signal such as SIGTERM.
 const time_to_stop = 5s
@@ -29,8 +34,8 @@ fn run_on_screen(edit app: App) -> ui.Ending {
 }
 
 fn main() -> u8 {
-  _ = cli.read<Options>("island-hopper") catch e { return cli.report(e) }
-  var app = App(1)
+  options = cli.read<Options>("island-hopper") catch e { return cli.report(e) }
+  var app = App(options.day)
   ending = run_on_screen(edit app) catch e {
     return io.report(1, "island-hopper: can't use the terminal: {e}")
   }

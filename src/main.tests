@@ -35,3 +35,16 @@ test "it says so if there's no terminal" {
   Terminal.attached = false
   expect main() == 1 and Log.lines.any(line => line.contains("can't use the terminal"))
 }
+
+test "--day chooses the day to start on" {
+  run_as_written()
+  Env.arguments = ["--day", "3"]
+  Stdin.after(1s, "q")
+  expect main() == 0 and Stdout.out.contains("A change of plane")
+}
+
+test "a day that isn't in the year is refused" {
+  run_as_written()
+  Env.arguments = ["--day", each("0", "366", "soon")]
+  expect main() == 2 and Log.lines.any(line => line.contains("--day"))
+}

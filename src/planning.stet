@@ -50,6 +50,8 @@ pub fn show(edit app: App, columns: Int, rows: Int) {
   )
   edit_keys(edit app.desk)
   if ui.is_pressed(:enter) { app.fly() }
+  if ui.is_pressed(:char('n')) { app.turn_to_day(1) }
+  if ui.is_pressed(:char('p')) { app.turn_to_day(-1) }
   if ui.is_pressed(:tab) { app.shows_airfields = not app.shows_airfields }
 }
 

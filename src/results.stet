@@ -39,7 +39,8 @@ pub fn show(edit app: App, flown: Cleared) {
     ui.label(verdict(stars))
   })
 
-  ui.label(" Enter back to the plan  q quit", style: look.faint)
+  ui.label(" n next day  Enter back to the plan  q quit", style: look.faint)
+  if ui.is_pressed(:char('n')) { app.turn_to_day(1) }
   if ui.is_pressed(:enter) or ui.is_pressed(:escape) { app.back_to_planning() }
 }
 
