@@ -50,4 +50,9 @@ pub fn App.skip_to_results(edit self) {
   if copy @phase is :flying(flown, _) { @phase = :results(flown) }
 }
 
+pub fn App.show_answer(edit self) {
+  @desk.show_answer()
+  @back_to_planning()
+}
+
 pub fn App.back_to_planning(edit self) { @phase = :planning }

@@ -15,8 +15,9 @@ data Draft { plan: Plan = Plan {}, plane: Plane = :pelican, selected: [Size; 2] 
 
 pub type Desk {
   pub readonly puzzle: Frozen<Puzzle>,
-  // The most points of any plan that she has flown.
+  // The most points of any plan that she flew before she saw the answer.
   pub readonly best: Int? = none,
+  pub readonly has_seen_answer: Bool = false,
   draft: Draft = Draft {},
   past: List<Frozen<Draft>> = [],
 }
@@ -125,6 +126,12 @@ pub fn Desk.start_over(edit self) {
   @draft = Draft {}
 }
 
+pub fn Desk.show_answer(edit self) {
+  @remember()
+  @draft = Draft { plan: @puzzle.answer }
+  @has_seen_answer = true
+}
+
 fn Desk.remember(edit self) { @past.push(Frozen.of(@draft)) }
 
 pub fn Desk.undo(edit self) {
@@ -139,7 +146,7 @@ pub fn Desk.grounded_flights(self) -> List<Flight> {
 // Scores the plan, if it can be flown. If not, this selects the first flight that's grounded.
 pub fn Desk.dispatch(edit self) -> Cleared? {
   if clearance.clear(@day(), @plan()) is some(cleared) {
-    @best = max(@best else 0, score.points(cleared))
+    if not @has_seen_answer { @best = max(@best else 0, score.points(cleared)) }
     return cleared
   }
 

@@ -37,10 +37,17 @@ pub fn show(edit app: App, flown: Cleared) {
     ui.label("")
     ui.label("{star_row(stars)}  {points} of {possible} points", style: look.fuel)
     ui.label(verdict(stars))
+    if app.desk.has_seen_answer {
+      ui.label("You've seen an answer, so these stars aren't kept.", style: look.faint)
+    }
   })
 
-  ui.label(" n next day  Enter back to the plan  q quit", style: look.faint)
+  ui.label(
+    " n next day  Enter back to the plan  s show an answer (no more stars today)",
+    style: look.faint,
+  )
   if ui.is_pressed(:char('n')) { app.turn_to_day(1) }
+  if ui.is_pressed(:char('s')) { app.show_answer() }
   if ui.is_pressed(:enter) or ui.is_pressed(:escape) { app.back_to_planning() }
 }
 

@@ -205,3 +205,15 @@ test "a day is as she left it when she comes back" {
   expect screen_after(1, "{keys}nbcnpp") == screen_after(1, keys)
   expect screen_after(1, "{keys}nbpu").contains("65 of 65 points")
 }
+
+test "after a try, s puts a winning plan on the board, and u brings hers back" {
+  expect screen_after(2, "s") == screen_after(2, "")
+  expect screen_after(2, "b\r\rs").contains("90 of 90 points")
+  expect screen_after(2, "b\r\rsu") == screen_after(2, "b\r\r\r")
+}
+
+test "flying the answer earns no stars" {
+  var game = Game(2)
+  expect game.press("b\r\rs\r\r").contains("these stars aren't kept")
+  expect game.press("\r").contains("Fuel for later ☆☆☆")
+}
