@@ -4,7 +4,7 @@ import ./clearance { Cleared }
 import ./day { Time }
 import ./desk { Desk }
 
-pub type Phase = planning | flying(Frozen<Cleared>, Time) | results(Frozen<Cleared>)
+pub type Phase = planning | help | flying(Frozen<Cleared>, Time) | results(Frozen<Cleared>)
 
 pub type App {
   pub readonly number: DayNumber,
@@ -54,5 +54,7 @@ pub fn App.show_answer(edit self) {
   @desk.show_answer()
   @back_to_planning()
 }
+
+pub fn App.show_help(edit self) { @phase = :help }
 
 pub fn App.back_to_planning(edit self) { @phase = :planning }

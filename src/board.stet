@@ -37,6 +37,10 @@ fn blocks(desk: Desk, plane: Plane, columns: Int) -> List<List<Row>> {
   found
 }
 
+pub fn rows_needed(desk: Desk, plane: Plane, columns: Int) -> Int {
+  blocks(desk, plane, columns).sum(block => block.size)
+}
+
 pub fn draw(edit frame: Frame, desk: Desk, plane: Plane) {
   all = blocks(desk, plane, frame.columns)
   rows = all.flat_map(block => copy block)

@@ -33,6 +33,7 @@ pub fn show(edit app: App, columns: Int, rows: Int) {
   })
 
   lower_rows = (rows - fixed_rows - roomy_board_rows).clamp(min_lower_rows, max_lower_rows)
+  brief(app.desk, columns, rows - fixed_rows - lower_rows)
   ui.row(height: :fixed(lower_rows), () => {
     ui.canvas(
       width: :fixed(travelers.columns),
@@ -45,13 +46,14 @@ pub fn show(edit app: App, columns: Int, rows: Int) {
 
   for line in status.lines(app.desk) { ui.label(" {line.text}", style: line.style) }
   ui.label(
-    " a-h stop  1-9 seat  x remove  [ ] move  + - wait  u undo  Enter fly",
+    " a-h stop  1-9 seat  x remove  [ ] move  + - wait  u undo  Enter fly  ? help",
     style: look.faint,
   )
   edit_keys(edit app.desk)
   if ui.is_pressed(:enter) { app.fly() }
   if ui.is_pressed(:char('n')) { app.turn_to_day(1) }
   if ui.is_pressed(:char('p')) { app.turn_to_day(-1) }
+  if ui.is_pressed(:char('?')) { app.show_help() }
   if ui.is_pressed(:tab) { app.shows_airfields = not app.shows_airfields }
 }
 
@@ -81,6 +83,19 @@ fn prospects(desk: Desk) -> Run {
   )
 
   run("{score.points(cleared)} of {score.full_marks(desk.day())} points", look.good)
+}
+
+// The day's advice takes the bottom of the board, until the flights need the room.
+fn brief(desk: Desk, columns: Int, board_rows: Int) {
+  lines = tui.wrap([run(desk.puzzle.brief, Style { italic: true })], max(1, columns - 2))
+  if Plane.all.all(
+    plane => board.rows_needed(desk, plane, columns / 2) + lines.size <= board_rows
+  ) {
+    ui.canvas(
+      height: :fixed(lines.size),
+      (edit frame) => for row, line in lines { frame.put_row(1, row, line) },
+    )
+  }
 }
 
 fn routes_chart(desk: Desk) {

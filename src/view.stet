@@ -2,6 +2,7 @@
 import extra/term_ui as ui
 import ./app { App }
 import ./flying
+import ./help
 import ./planning
 import ./results
 
@@ -16,6 +17,7 @@ pub fn show(edit app: App) {
     } else {
       match copy app.phase {
         :planning => planning.show(edit app, columns, rows)
+        :help => help.show(edit app)
         :flying(flown, now) => flying.show(edit app, flown, now)
         :results(flown) => results.show(edit app, flown)
       }

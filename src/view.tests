@@ -217,3 +217,15 @@ test "flying the answer earns no stars" {
   expect game.press("b\r\rs\r\r").contains("these stars aren't kept")
   expect game.press("\r").contains("Fuel for later ☆☆☆")
 }
+
+test "? shows all of the rules and keys, and goes back" {
+  screen = screen_after(1, "b?")
+  expect screen.contains("the weight that a runway allows.") and screen.contains("q         quit")
+  expect not screen.contains("…")
+  expect screen_after(1, "b?" + each("?", "\r")) == screen_after(1, "b")
+}
+
+test "a day's advice stays until the flights need its rows" {
+  expect screen_after(1, first_rounds).contains("press Enter to fly the day.")
+  expect not screen_after(1, "ea".repeat(4)).contains("Press b to send")
+}
