@@ -13,9 +13,14 @@ pub type App {
   // The other days that she has opened, as she left them.
   shelved: Map<DayNumber, Frozen<Desk>> = Map(),
   pub shows_airfields: Bool = false,
+  pub is_confirming_quit: Bool = false,
 }
 
 pub fn App.new(number: DayNumber) -> App { App { number, desk: Desk(calendar.puzzle_for(number)) } }
+
+pub fn App.has_work(self) -> Bool {
+  @desk.has_work() or @shelved.any((_, kept) => kept.has_work())
+}
 
 // Goes forward or back through the year, which wraps around.
 pub fn App.turn_to_day(edit self, days_later: Int) {

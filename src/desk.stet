@@ -30,6 +30,8 @@ pub fn Desk.plan(self) -> read Plan { @draft.plan }
 
 pub fn Desk.plane(self) -> Plane { @draft.plane }
 
+pub fn Desk.has_work(self) -> Bool { not @past.is_empty() }
+
 pub fn Desk.timetable(self) -> Timetable { Timetable(@day(), @plan()) }
 
 pub fn Desk.selected(self, plane: Plane) -> Size { @draft.selected[Int(plane)] }

@@ -24,5 +24,24 @@ pub fn show(edit app: App) {
     }
   })
 
-  if ui.is_pressed(:char('q')) { ui.quit() }
+  if ui.is_pressed(:char('q')) {
+    if app.has_work() { app.is_confirming_quit = true } else { ui.quit() }
+  }
+
+  if app.is_confirming_quit { confirm_quit(edit app) }
+}
+
+// Nothing is saved, and q is next to both a and 1.
+fn confirm_quit(edit app: App) {
+  ui.dialog("quit", "Quit?", () => {
+    ui.text(
+      "Your plans and stars aren't saved. To come back to this day, start with --day {app.number}."
+    )
+    if ui.is_pressed(:char('y'), help: "quit") { ui.quit() }
+    if ui.is_pressed(:char('n'), help: "keep playing") or ui.is_pressed(:escape) {
+      app.is_confirming_quit = false
+    }
+
+    ui.key_help()
+  })
 }

@@ -229,3 +229,12 @@ test "a day's advice stays until the flights need its rows" {
   expect screen_after(1, first_rounds).contains("press Enter to fly the day.")
   expect not screen_after(1, "ea".repeat(4)).contains("Press b to send")
 }
+
+test "q asks first if there's a plan to lose, on this day or another" {
+  var game = Game(1)
+  keys = each("b", "bn")
+  expect game.press("{keys}q").contains("Quit?") and not game.session.has_quit()
+  expect game.press("cn") == screen_after(1, keys)
+  _ = game.press("qy")
+  expect game.session.has_quit()
+}
