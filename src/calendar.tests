@@ -30,3 +30,17 @@ test "the answer to a made-up day includes a change of plane" {
   by_pelican = Set.of(answer.pelican.legs.flat_map(leg => leg.riders))
   expect answer.tern.legs.any(leg => leg.riders.any(id => by_pelican.has(id)))
 }
+
+test "a busy day's travelers use at least six islands" {
+  parties = puzzle_for(each(5..30)).day.parties
+  expect Set.of(parties.map(party => party.from) + parties.map(party => party.home)).size >= 6
+}
+
+test "an answer waits only where it has to" {
+  set = puzzle_for(each(4..30))
+  for i, leg in set.answer.pelican.legs {
+    var hurried = copy set.answer
+    hurried.pelican.legs[i].wait = 0
+    expect leg.wait == 0 or clearance.clear(set.day, hurried) is none
+  }
+}

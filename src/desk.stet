@@ -2,13 +2,11 @@
 import ./clearance { Cleared }
 import ./day { Day, PartyId }
 import ./islands { Island }
-import ./plan { Plan }
+import ./plan { Plan, wait_step }
 import ./planes { Plane }
 import ./puzzle { Puzzle }
 import ./score
 import ./timetable { Flight, Timetable }
-
-const wait_step = 5
 
 // Each plane keeps its own selection, which is 0 for its base and n for its nth flight.
 data Draft { plan: Plan = Plan {}, plane: Plane = :pelican, selected: [Size; 2] = [0, 0] }

@@ -4,7 +4,7 @@ import random { Rng }
 import ./clearance
 import ./day { Day, Party, Time }
 import ./islands { Island }
-import ./plan { Leg, Plan }
+import ./plan { Leg, Plan, wait_step }
 import ./planes { Plane, allowance }
 import ./timetable { Flight, Timetable }
 
@@ -20,6 +20,7 @@ const parcels: List<Text> = [
 
 const longest_flight_minutes = 40
 const longest_trip_legs = 4
+const islands_on_a_busy_day = 6
 
 // Each person's weight, with bags.
 const lightest_person = 70
@@ -70,7 +71,11 @@ fn attempt(edit rng: Rng, recipe: Recipe) -> (Day, Plan)? {
     today.parties.push(traveler)
   }
 
-  if not fuel_displaces_someone(today, Timetable(today, answer)) { return none }
+  if not is_spread_out(today) or not fuel_displaces_someone(today, Timetable(today, answer)) {
+    return none
+  }
+
+  shorten_waits(today, edit answer)
   shuffle_parties(edit rng, edit today, edit answer)
   (today, answer)
 }
@@ -78,7 +83,7 @@ fn attempt(edit rng: Rng, recipe: Recipe) -> (Day, Plan)? {
 // Adds stops to a plane's route until no more fit before sunset.
 fn wander(edit rng: Rng, today: Day, plane: Plane, edit answer: Plan) {
   loop {
-    wait = if rng.chance(0.15) { 10 } else { 0 }
+    wait = if rng.chance(0.15) { 2 * wait_step } else { 0 }
     choices = Island.all.filter(to => can_add(today, copy answer, plane, Leg { to, wait }))
     to = rng.choice(choices) else return
     answer.route(plane).legs.push(Leg { to, wait })
@@ -169,6 +174,26 @@ fn make_party(edit rng: Rng, today: Day, flights: [Flight]) -> Party {
     from: flights[0].from,
     home: flights[flights.size - 1].to,
     ready: if rng.chance(0.3) { max(today.opens, leaves / 15 * 15) } else { today.opens },
+  }
+}
+
+// The travelers don't all shuttle among the same few islands.
+fn is_spread_out(today: Day) -> Bool {
+  served = Set.of(today.parties.map(party => party.from) + today.parties.map(party => party.home))
+  served.size >= min(today.parties.size, islands_on_a_busy_day)
+}
+
+// The player may be shown the answer, so it shouldn't wait for nobody.
+fn shorten_waits(today: Day, edit answer: Plan) {
+  for plane in Plane.all {
+    for i in 0..answer.route(plane).legs.size {
+      while answer.route(plane).legs[i].wait > 0 {
+        var sooner = copy answer
+        sooner.route(plane).legs[i].wait -= wait_step
+        if clearance.clear(today, sooner) is none { break }
+        answer = sooner
+      }
+    }
   }
 }
 

@@ -4,6 +4,9 @@ import ./day { PartyId }
 import ./islands { Island }
 import ./planes { Plane }
 
+// A wait is changed by this many minutes at a time.
+pub const wait_step = 5
+
 // `wait` is the extra minutes that the plane spends on the ground before it leaves for `to`.
 pub data Leg { to: Island, riders: List<PartyId> = [], wait: Size = 0 }
 
