@@ -1,8 +1,10 @@
 // These tests play the game with no terminal.
 import ./calendar { DayNumber }
+import ./plan { Route }
 
 const up = "\x1b[A"
 const down = "\x1b[B"
+const left = "\x1b[D"
 const right = "\x1b[C"
 
 data Game { app: App, session: ui.Session }
@@ -237,4 +239,80 @@ test "q asks first if there's a plan to lose, on this day or another" {
   expect game.press("cn") == screen_after(1, keys)
   _ = game.press("qy")
   expect game.session.has_quit()
+}
+
+// Enters one plane's route as a player would: its stops, and then each flight's wait and riders.
+fn Game.enter(edit self, route: Route) {
+  for leg in route.legs { _ = @press("{leg.to.letter()}") }
+  _ = @press(up.repeat(route.legs.size))
+  for leg in route.legs {
+    _ = @press(down + "+".repeat(leg.wait / 5))
+    for id in 0..@app.desk.day().parties.size {
+      flight = @app.desk.selected_flight() else panic("a flight is selected")
+      if flight.carries(id) != leg.riders.has(id) { _ = @press("{id + 1}") }
+    }
+  }
+}
+
+test "every day can be won from the keyboard" {
+  set_time_limit(300s)
+  for number in 1..=calendar.last_day {
+    var game = Game(number)
+    answer = calendar.puzzle_for(number).answer
+    game.enter(answer.pelican)
+    _ = game.press(right)
+    game.enter(answer.tern)
+    expect game.press("\r\r").contains("★★★")
+  }
+}
+
+const all_keys: List<Text> = [
+  up,
+  down,
+  left,
+  right,
+  "a",
+  "b",
+  "c",
+  "d",
+  "e",
+  "f",
+  "g",
+  "h",
+  "1",
+  "2",
+  "3",
+  "4",
+  "9",
+  "x",
+  "[",
+  "]",
+  "+",
+  "-",
+  "u",
+  "r",
+  "\t",
+  "\r",
+  "\r",
+  "n",
+  "p",
+  "s",
+  "?",
+  "q",
+]
+
+test "any keys on any screen leave the selection on a stop" (
+  number: DayNumber,
+  choices: List<u8>,
+  columns: u8,
+  rows: u8,
+) {
+  set_time_limit(120s)
+  var game = Game(number, (70 + Int(columns) / 2, 20 + Int(rows) / 8))
+  for choice in choices {
+    _ = game.press(all_keys[choice % all_keys.size])
+    _ = game.watch(1)
+    desk = game.app.desk
+    expect desk.selected(desk.plane()) <= desk.plan().route(desk.plane()).legs.size
+  }
 }
