@@ -11,7 +11,7 @@ const height_km = 80
 // Room to the right of the last island for its name.
 const label_columns = 11
 
-const sea = Style { color: :blue, dim: true }
+pub const sea = Style { color: :blue, dim: true }
 const land = Style { color: :green }
 const blank_braille = 0x2800
 const dot_bits: [[u32; 2]; 4] = [[0x01, 0x08], [0x02, 0x10], [0x04, 0x20], [0x40, 0x80]]
@@ -69,6 +69,8 @@ fn line(from: Dot, to: Dot) -> List<Dot> {
 fn outline(frame: Frame, island: Island) -> List<Dot> {
   middle = place(frame, island)
   radius = min(frame.columns / 20, frame.rows / 3)
+  if radius < 2 { return [] }  // It would only look like a stray dot.
+
   var dots = List<Dot>()
   for y in -radius..=radius {
     for x in -2 * radius..=2 * radius {

@@ -1,7 +1,8 @@
 // The end of the day: who got home, and the score.
 import extra/term_ui as ui
-import extra/tui { Run }
+import extra/tui { Frame, Run }
 import ./app { App }
+import ./chart
 import ./clearance { Cleared }
 import ./day { clock }
 import ./look { run }
@@ -21,7 +22,7 @@ pub fn show(edit app: App, flown: Cleared) {
   possible = score.full_marks(flown.day)
   stars = score.stars(points, possible)
   flights = flown.timetable.flights()
-  ui.column(height: :fill, padding: (4, 1), () => {
+  ui.column(padding: (4, 1), () => {
     ui.label("Day {app.number}: the sun set at {clock(flown.day.sunset)}", style: look.strong)
     ui.label("")
     for id, party in flown.day.parties {
@@ -42,6 +43,7 @@ pub fn show(edit app: App, flown: Cleared) {
     }
   })
 
+  ui.canvas((edit frame) => draw_sunset(edit frame))
   ui.label(
     " n next day  Enter back to the plan  s show an answer (no more stars today)",
     style: look.faint,
@@ -49,6 +51,22 @@ pub fn show(edit app: App, flown: Cleared) {
   if ui.is_pressed(:char('n')) { app.turn_to_day(1) }
   if ui.is_pressed(:char('s')) { app.show_answer() }
   if ui.is_pressed(:enter) or ui.is_pressed(:escape) { app.back_to_planning() }
+}
+
+const sun: List<Text> = ["   ▄▄██████▄▄", " ▄████████████▄", "▄██████████████▄"]
+const reflection: List<Text> = ["────────────────", "  ──── ───────", "     ── ───"]
+
+// Fills the bottom of the screen, if there's room.
+fn draw_sunset(edit frame: Frame) {
+  if frame.rows < sun.size + reflection.size { return }
+  horizon = frame.rows - reflection.size
+  column = frame.columns * 2 / 3
+  for row, line in sun { frame.put(column, horizon - sun.size + row, line, look.fuel) }
+  for row, line in reflection {
+    waves = if row == 0 { "─" } else { " ".repeat(row * 3) + "~    " }
+    frame.put(0, horizon + row, waves.repeat(frame.columns), chart.sea)
+    frame.put(column, horizon + row, line, look.fuel)
+  }
 }
 
 fn fate(outcome: Outcome, origin: Str) -> Run {

@@ -316,3 +316,10 @@ test "any keys on any screen leave the selection on a stop" (
     expect desk.selected(desk.plane()) <= desk.plan().route(desk.plane()).legs.size
   }
 }
+
+test "the busiest day's results fit on the smallest screen, above the sunset" {
+  screen = screen_after(12, "\r\rs\r\r")
+  expect screen.count("home at") == 9
+    and screen.contains("▄▄██████▄▄")
+    and screen.contains("n next day")
+}
