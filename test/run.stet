@@ -1,6 +1,4 @@
 // Types into the built program, PROGRAM, on a terminal of its own, and checks what it draws.
-//
-// Keep this to starting, a key or two and quitting. Test whole screens with a ui.Session.
 import exec
 import net
 import settings
@@ -25,13 +23,20 @@ fn main() {
     input_permit: exec.any_input(),
   }
 
-  // To pass arguments, write "{program} ARG" in place of `program`.
   :started(child) = exec.start(program, options) else panic("it didn't start")
   terminal = Exec.stream(child, :input) else panic("it has no terminal")
   var screen = tui.Pane.new(80, 24, 0)
   wait_for(terminal, edit screen, "First rounds")
-  terminal.add("b".bytes)
-  wait_for(terminal, edit screen, "A→B")
+  terminal.add("b1a2\x1b[Ch3g4\r".bytes)
+  wait_for(terminal, edit screen, "Pelican brings Baptiste home")
+  terminal.add("\r".bytes)
+  wait_for(terminal, edit screen, "★★★  65 of 65 points")
+
+  // A route has no limit, so try one that's far longer than any day.
+  terminal.add("n{"ea".repeat(150)}".bytes)
+  wait_for(terminal, edit screen, "▸07:43 E→A")
+  terminal.add("{"\x1b[A".repeat(299)}1".bytes)
+  wait_for(terminal, edit screen, "1 not there")
   terminal.add("qy".bytes)
 
   // Read to the end, since it can't end while the terminal's buffer is full.
