@@ -51,11 +51,34 @@ pub spec fn never_runs_short(plane: Plane, flights: [Flight]) -> Bool {
   }
 }
 
+// Each takeoff has the fuel for every flight up to the next pump, and the reserve as well.
+pub proof fn reaches_the_next_pump(plane: Plane, flights: [Flight], first: Size, last: Size) {
+  require never_runs_short(plane, flights) and first <= last < flights.size
+  require every i in first..last { not flights[i].to.sells_fuel }
+  claim flights[first].fuel
+    >= flights[first..last + 1].sum(flight => plane.burn(flight.from, flight.to)) + plane.reserve()
+  decreases last - first
+
+  if first < last { reaches_the_next_pump(plane, flights, first + 1, last) }
+}
+
+// These are the stops and riders that the player chose.
+spec fn follows(route: Route, flights: [Flight]) -> Bool {
+  flights.size == route.legs.size
+    and every i, leg in route.legs { flights[i].to == leg.to and flights[i].riders == leg.riders }
+}
+
 pub fn fly_route(plane: Plane, base: Island, opens: Time, route: Route) -> List<Flight> {
-  claim result.size == route.legs.size
-  claim every i, leg in route.legs { result[i].to == leg.to and result[i].riders == leg.riders }
+  claim follows(route, result)
   claim is_one_trip(plane, base, result)
   claim never_runs_short(plane, result)
+
+  // No fuel is carried to a pump but the reserve, so none displaces a rider for nothing.
+  claim every flight in result {
+    if flight.to.sells_fuel {
+      flight.fuel == plane.burn(flight.from, flight.to) + plane.reserve()
+    }
+  }
 
   stops = route.stops(base)
   loads = fuel.loads(plane, stops)
@@ -87,6 +110,8 @@ pub fn fly_route(plane: Plane, base: Island, opens: Time, route: Route) -> List<
 pub data Timetable { pelican: List<Flight>, tern: List<Flight> }
 
 pub fn Timetable.new(day: Day, plan: Plan) -> Timetable {
+  claim follows(plan.pelican, result.pelican) and follows(plan.tern, result.tern)
+
   Timetable {
     pelican: fly_route(:pelican, day.pelican_base, day.opens, plan.pelican),
     tern: fly_route(:tern, day.tern_base, day.opens, plan.tern),
