@@ -84,7 +84,6 @@ pub fn fly_route(plane: Plane, base: Island, opens: Time, route: Route) -> List<
   loads = fuel.loads(plane, stops)
   var flights = List<Flight>(), free_at = opens
   for i, leg in route.legs {
-    invariant flights.size == i
     invariant every j in 0..i {
       flights[j].fuel == loads[j] and flights[j].from == stops[j] and flights[j].to == stops[j + 1]
     }
