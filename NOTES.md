@@ -18,3 +18,18 @@
 5. No plane uses an unlit airstrip from sunset on.
 6. I score for everyone who gets home before sunset, once each, and for nobody else.
 7. Every day can be won: there's a plan that gets everyone home.
+
+## Other rules
+- Both planes start at a pump when the day opens. The reserve is 30 minutes of flying.
+- A plane spends 10 minutes at each stop, fueling included, and only waits longer if it's told to.
+- A party can change planes in one minute, but not in none. Some aren't ready when the day opens.
+- A parcel is a party that needs no seat. Each plane has one runway that it can't use.
+- A strip is closed in the minute of sunset itself, and getting home in that minute is too late.
+  Lit airports never close.
+- A party that's left partway, or carried on past its home, scores nothing and costs nothing.
+- Half of a day's points earn one star, three quarters two, and all of them three. A day keeps its
+  best stars, and earns no more once its answer has been shown.
+- Adding, removing or moving a stop keeps riders on between the same islands where it can, and takes
+  them off the legs where it can't.
+- A party whose home isn't later on the route is seated for just the selected flight.
+- A day is the same for everyone, and day 1 follows day 365.
