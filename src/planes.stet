@@ -32,6 +32,15 @@ pub table allowance(plane: Plane, island: Island) -> Int? {
   :tern    | :hermitage => 420
 }
 
+// Each plane has one runway that it can't use, and the other plane can use that one.
+claim every plane: Plane {
+  Island.all.count(island => allowance(plane, island) is none) == 1
+}
+
+claim every island: Island {
+  any plane: Plane { allowance(plane, island) is not none }
+}
+
 pub fn Plane.can_use(self, island: Island) -> Bool { allowance(self, island) is not none }
 
 pub fn Plane.other(self) -> Plane {
