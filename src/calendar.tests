@@ -1,4 +1,7 @@
+import codec
+import sha256
 import ./clearance
+import ./day { clock }
 import ./score
 import ./timetable { Timetable }
 
@@ -19,6 +22,44 @@ test "every day of the year can be won, and its parties make sense" {
 
 test "a day is the same each time, and differs from the next" {
   expect puzzle_for(40) == puzzle_for(40) and puzzle_for(40).day != puzzle_for(41).day
+}
+
+// All that a player is told about a day's work.
+fn listing(set: Puzzle) -> Text {
+  today = set.day
+  var text = "{set.title}, {clock(today.opens)} to {clock(today.sunset)}, "
+    + "from {today.pelican_base.title} and {today.tern_base.title}"
+  for party in today.parties {
+    text.add("\n{party.name} ×{party.people} {party.weight} kg, ")
+    text.add("{party.from.title} to {party.home.title} from {clock(party.ready)}")
+  }
+
+  text
+}
+
+test "day 40 is the same for everyone" {
+  expect listing(puzzle_for(40)) == """
+    End of term, 15:10 to 18:00, from Anselm and Galleon
+    Vaccines ×0 25 kg, Esperance to Bellerive from 15:10
+    Gumbs ×1 80 kg, Diamant to Anselm from 15:10
+    Ramdin ×2 200 kg, Anselm to Esperance from 15:10
+    Baptiste ×1 90 kg, Galleon to Bellerive from 15:10
+    Joseph ×3 275 kg, Galleon to Conch Cay from 15:10
+    Marchand ×2 190 kg, Galleon to Anselm from 15:10
+    Farrell ×4 280 kg, Esperance to Anselm from 15:10
+    Isaacs ×1 70 kg, Conch Cay to Esperance from 15:45
+    Alleyne ×1 95 kg, Esperance to Galleon from 15:30
+    """
+}
+
+// Players compare days by number, so mend a change that fails here, and leave the digest alone. A
+// day depends on its seed, the tables, the rules and each draw that the generator makes.
+test "every day of the year is the same for everyone" {
+  set_time_limit(120s)
+  var year = sha256.Sha256.new()
+  for number in 1..=last_day { year.add("{listing(puzzle_for(number))}\n\n") }
+  expect codec.hex(year.digest())
+    == "700e9031c6f1cc8e09292d7fb53290055ce8ec64ff7d4715025a490b226a88a2"
 }
 
 test "the days get busier" {
