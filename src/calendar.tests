@@ -2,6 +2,8 @@ import codec
 import sha256
 import ./clearance
 import ./day { clock }
+import ./plan { wait_step }
+import ./planes { Plane }
 import ./score
 import ./timetable { Timetable }
 
@@ -66,22 +68,41 @@ test "the days get busier" {
   expect [1, 4, 6, 8, 365].map(number => puzzle_for(number).day.parties.size) == [4, 5, 7, 9, 9]
 }
 
-test "the answer to a made-up day includes a change of plane" {
-  answer = puzzle_for(each(4..20)).answer
-  by_pelican = Set.of(answer.pelican.legs.flat_map(leg => leg.riders))
-  expect answer.tern.legs.any(leg => leg.riders.any(id => by_pelican.has(id)))
+test "the answer to each made-up day has a change of plane, and two from the tenth day on" {
+  set_time_limit(120s)
+  for number in 4..=last_day {
+    answer = puzzle_for(number).answer
+    by_pelican = Set.of(answer.pelican.legs.flat_map(leg => leg.riders))
+    by_tern = Set.of(answer.tern.legs.flat_map(leg => leg.riders))
+    expect by_pelican.intersection(by_tern).size == if number < 10 { 1 } else { 2 }
+  }
 }
 
 test "a busy day's travelers use at least six islands" {
-  parties = puzzle_for(each(5..30)).day.parties
-  expect Set.of(parties.map(party => party.from) + parties.map(party => party.home)).size >= 6
+  set_time_limit(120s)
+  for number in 5..=last_day {
+    parties = puzzle_for(number).day.parties
+    expect Set.of(parties.map(party => party.from) + parties.map(party => party.home)).size >= 6
+  }
 }
 
-test "an answer waits only where it has to" {
-  set = puzzle_for(each(4..30))
-  for i, leg in set.answer.pelican.legs {
-    var hurried = copy set.answer
-    hurried.pelican.legs[i].wait = 0
-    expect leg.wait == 0 or clearance.clear(set.day, hurried) is none
+// Some flight of the answer could wait less, and the day would still be won.
+fn waits_needlessly(set: Puzzle) -> Bool {
+  for plane in Plane.all {
+    for i, leg in set.answer.route(plane).legs {
+      for shorter in 0..leg.wait by wait_step {
+        var hurried = copy set.answer
+        hurried.route(plane).legs[i].wait = shorter
+        if puzzle.wins(set.day, hurried) { return true }
+      }
+    }
   }
+
+  false
+}
+
+test "an answer waits only where it has to, and no longer" {
+  set_time_limit(120s)
+  numbers = List.filled_by(last_day, i => i + 1)
+  expect numbers.filter(number => waits_needlessly(puzzle_for(number))) == []
 }

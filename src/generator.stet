@@ -183,18 +183,23 @@ fn is_spread_out(today: Day) -> Bool {
   served.size >= min(today.parties.size, islands_on_a_busy_day)
 }
 
-// The player may be shown the answer, so it shouldn't wait for nobody.
+// The player may be shown the answer, so it shouldn't wait for nobody. When one plane leaves
+// sooner, the other may not have to wait for it, so each change starts the search again.
 fn shorten_waits(today: Day, edit answer: Plan) {
+  while with_a_shorter_wait(today, answer) is some(sooner) { answer = sooner }
+}
+
+fn with_a_shorter_wait(today: Day, answer: Plan) -> Plan? {
   for plane in Plane.all {
-    for i in 0..answer.route(plane).legs.size {
-      while answer.route(plane).legs[i].wait > 0 {
-        var sooner = copy answer
-        sooner.route(plane).legs[i].wait -= wait_step
-        if clearance.clear(today, sooner) is none { break }
-        answer = sooner
-      }
+    for i, leg in answer.route(plane).legs {
+      if leg.wait == 0 { continue }
+      var sooner = copy answer
+      sooner.route(plane).legs[i].wait -= wait_step
+      if clearance.clear(today, sooner) is not none { return sooner }
     }
   }
+
+  none
 }
 
 // Some flight has no room for one more person, but would have without the fuel for later flights.
