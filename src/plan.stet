@@ -28,6 +28,18 @@ pub fn Route.stops(self, base: Island) -> List<Island> { [base] + @legs.map(leg 
 // the new stop.
 pub fn Route.insert_stop(edit self, at: Size, island: Island) {
   require at <= @legs.size
+  claim @legs.size == (old @legs).size + 1 and @legs[at].to == island
+  claim every i, leg in old @legs {
+    @legs[if i < at { i } else { i + 1 }].to == leg.to
+  }
+
+  // Nobody gets on or off at the new stop, and everyone does at the others as before.
+  claim every id: PartyId { move_at(@legs, id, at + 1) == :stays }
+  claim every id: PartyId {
+    every stop in 0..=(old @legs).size {
+      move_at(@legs, id, if stop <= at { stop } else { stop + 1 }) == move_at(old @legs, id, stop)
+    }
+  }
 
   if at == @legs.size { return @legs.push(Leg { to: island }) }
   @legs.insert(at, Leg { ..@legs[at], to: island })
@@ -38,6 +50,20 @@ pub fn Route.insert_stop(edit self, at: Size, island: Island) {
 // those who got on or off there lose that leg.
 pub fn Route.remove_stop(edit self, at: Size) {
   require at < @legs.size
+  claim @legs.size == (old @legs).size - 1
+  claim every i, leg in @legs {
+    leg.to == (old @legs)[if i < at { i } else { i + 1 }].to
+  }
+
+  claim every i, leg in @legs {
+    if i != at {
+      leg == (old @legs)[if i < at { i } else { i + 1 }]
+    }
+  }
+
+  claim every id: PartyId {
+    is_aboard(@legs, id, at) == (is_aboard(old @legs, id, at) and is_aboard(old @legs, id, at + 1))
+  }
 
   removed = @legs.remove(at)
   if edit @legs.get(at) is some(onward) {
@@ -50,13 +76,35 @@ pub fn Route.remove_stop(edit self, at: Size) {
 // islands, apart from those who rode only from the one to the other.
 pub fn Route.swap_stops(edit self, at: Size) {
   require at + 1 < @legs.size
+  claim @legs.size == (old @legs).size
+  claim every i, leg in old @legs { @legs[swapped(i, at)].to == leg.to }
+
+  // Each party gets on and off at the same stops, wherever those now come. One that got on at one
+  // of the two and off at the other can't, and now does neither.
+  claim every id: PartyId {
+    every stop in 0..=@legs.size {
+      move_at(@legs, id, swapped(stop, at + 1))
+        == if at < stop <= at + 2 and needs_this_order(old @legs, id, at + 1) {
+          :stays
+        } else {
+          move_at(old @legs, id, stop)
+        }
+    }
+  }
 
   arriving = copy @legs[at].riders
   between = copy @legs[at + 1]
   onward = if @legs.get(at + 2) is some(leg) { copy leg } else { Leg { to: between.to } }
 
   var riders = List<PartyId>()
-  for id in arriving + onward.riders {
+  candidates = arriving + onward.riders
+  for done, id in candidates {
+    invariant every party: PartyId {
+      riders.has(party)
+        == (candidates[..done].has(party)
+          and ((arriving.has(party) and onward.riders.has(party)) or not between.riders.has(party)))
+    }
+
     passes_both = arriving.has(id) and onward.riders.has(id)
     if passes_both or not between.riders.has(id) { riders.push_unique(id) }
   }
@@ -70,6 +118,13 @@ pub fn Route.swap_stops(edit self, at: Size) {
 // Seats a party on `legs[at]`, and keeps it aboard as far as its home if the route goes there.
 pub fn Route.board(edit self, at: Size, id: PartyId, home: Island) {
   require at < @legs.size
+  claim changes_only(id, old @legs, @legs)
+  claim every i, leg in @legs {
+    is_on_the_way = at <= i
+      and (every j in at..i { @legs[j].to != home })
+      and any j in i..@legs.size { @legs[j].to == home }
+    leg.riders.has(id) == (i == at or is_on_the_way or is_aboard(old @legs, id, i))
+  }
 
   further = @legs[at..].find_where(leg => leg.to == home) else 0
   for i in at..=at + further { @legs[i].riders.push_unique(id) }
@@ -78,9 +133,48 @@ pub fn Route.board(edit self, at: Size, id: PartyId, home: Island) {
 // Lets a party off before `legs[at]`, which ends that ride.
 pub fn Route.let_off(edit self, at: Size, id: PartyId) {
   require at < @legs.size
+  claim changes_only(id, old @legs, @legs)
+  claim every i, leg in @legs {
+    is_that_ride = at <= i and every j in at..=i { is_aboard(old @legs, id, j) }
+    leg.riders.has(id) == (is_aboard(old @legs, id, i) and not is_that_ride)
+  }
 
   for i in at..@legs.size {
     if not @legs[i].riders.has(id) { break }
     @legs[i].riders.retain(rider => rider != id)
+  }
+}
+
+// The rules of editing, as the claims above state them. Stop 0 is the base, and `legs[i]` flies
+// from stop i to stop i + 1.
+
+// What a party does at a stop. It stays either in its seat or off the plane.
+type Move = gets_on | gets_off | stays
+
+spec fn is_aboard(legs: [Leg], id: PartyId, i: Int) -> Bool {
+  0 <= i < legs.size and legs[i].riders.has(id)
+}
+
+spec fn move_at(legs: [Leg], id: PartyId, stop: Int) -> Move {
+  if is_aboard(legs, id, stop - 1) == is_aboard(legs, id, stop) { return :stays }
+  if is_aboard(legs, id, stop) { :gets_on } else { :gets_off }
+}
+
+// Where a position goes when `first` and the next one trade places.
+spec fn swapped(position: Int, first: Int) -> Int {
+  if position == first { first + 1 } else if position == first + 1 { first } else { position }
+}
+
+// The party gets on at one of this stop and the next, and off at the other.
+spec fn needs_this_order(legs: [Leg], id: PartyId, stop: Int) -> Bool {
+  move_at(legs, id, stop) != :stays and move_at(legs, id, stop + 1) != :stays
+}
+
+// The stops, the waits and every other party's seats are as they were.
+spec fn changes_only(id: PartyId, before: [Leg], after: [Leg]) -> Bool {
+  after.size == before.size and every i, leg in before {
+    after[i].to == leg.to and after[i].wait == leg.wait and every other: PartyId {
+      if other != id { after[i].riders.has(other) == leg.riders.has(other) }
+    }
   }
 }

@@ -1,3 +1,4 @@
+import random { Rng }
 import ./fixtures { leg, route }
 
 test "riders stay aboard through a stop that's added on their way" {
@@ -64,4 +65,87 @@ test "letting a party off ends that ride, and leaves a later one alone" {
   trip.let_off(1, 0)
   expect trip.legs.map(each => each.riders.has(0)) == [true, false, false, false, true]
   expect trip.legs[1].riders == [1]
+}
+
+// A model of a route that knows nothing of legs. A ticket names the stops where its party gets on
+// and off, so it follows them when they move.
+data Stop { name: Int, island: Island, wait: Size = 0 }
+data Ticket { on: Int, off: Int }
+data Tour { stops: List<Stop>, tickets: Map<PartyId, Ticket> }
+
+fn Tour.place_of(self, name: Int) -> Int {
+  @stops.find_where(stop => stop.name == name) else panic("a ticket names a stop")
+}
+
+fn Tour.route(self) -> Route {
+  route(List.filled_by(@stops.size - 1, i => {
+    riders =
+      @tickets.keys().filter(id => @place_of(@tickets[id].on) <= i < @place_of(@tickets[id].off))
+    leg(@stops[i + 1].island, riders, @stops[i].wait)
+  }))
+}
+
+// Whoever used the stop keeps what they can of their ride.
+fn Tour.remove(edit self, place: Size) {
+  gone = @stops.remove(place)
+  for id in @tickets.keys() {
+    if @tickets[id].off == gone.name { @tickets[id].off = @stops[place - 1].name }
+    if @tickets[id].on == gone.name { @tickets[id].on = @stops[place].name }
+  }
+}
+
+// Drops the tickets that go nowhere or backward, and any wait after the last landing.
+fn Tour.tidy(edit self) {
+  places = Map.of(@stops, stop => (stop.name, @place_of(stop.name)))
+  @tickets.retain((_, ticket) => places[ticket.on] < places[ticket.off])
+  @stops[@stops.size - 1].wait = 0
+}
+
+fn draw_tour(edit rng: Rng) -> Tour {
+  var tour = Tour { stops: [], tickets: Map() }
+  for name in 0..rng.between(1, 8) {
+    tour.stops.push(Stop { name, island: Island.all[rng.below(8)], wait: 5 * rng.below(4) })
+  }
+
+  for id in 0..9 {
+    tour.tickets[id] = Ticket { on: rng.below(tour.stops.size), off: rng.below(tour.stops.size) }
+  }
+
+  tour.tidy()
+  tour
+}
+
+type Edit = add(Island) | remove | swap
+
+test "riders and waits follow their stops through any edits" (seed: u32, edits: List<Edit>) {
+  var rng = random.new(seed)
+  var tour = draw_tour(edit rng), trip = tour.route()
+  for step, change in edits {
+    match change {
+      :add(island) => {
+        at = rng.below(trip.legs.size + 1)
+        trip.insert_stop(at, island)
+        tour.stops.insert(at + 1, Stop { name: 100 + step, island })
+      }
+      :remove => if trip.legs.size > 0 {
+        at = rng.below(trip.legs.size)
+        trip.remove_stop(at)
+        tour.remove(at + 1)
+      }
+      :swap => if trip.legs.size > 1 {
+        at = rng.below(trip.legs.size - 1)
+        trip.swap_stops(at)
+        tour.stops.swap(at + 1, at + 2)
+      }
+    }
+
+    tour.tidy()
+    expect trip.legs.map(each => leg(each.to, each.riders.sorted(), each.wait)) == tour.route().legs
+  }
+}
+
+test "a party that left the plane between two stops stays aboard when they're swapped" {
+  var trip = route([leg(:bellerive, [0]), leg(:diamant), leg(:galleon, [0])])
+  trip.swap_stops(0)
+  expect trip == route([leg(:diamant, [0]), leg(:bellerive, [0]), leg(:galleon, [0])])
 }
