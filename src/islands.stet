@@ -16,6 +16,9 @@ pub fn Island.letter(self) -> Char { Char(@title[0]) }
 
 pub fn Island.kilometers_to(self, other: Island) -> Int {
   claim 0 <= result <= 200
+  claim result * result
+    <= (@east - other.east).pow(2) + (@south - other.south).pow(2)
+    < (result + 1) * (result + 1)
 
   across = @east - other.east
   down = @south - other.south

@@ -53,16 +53,26 @@ pub fn Plane.other(self) -> Plane {
 pub fn Plane.minutes(self, from: Island, to: Island) -> Int {
   claim 0 < result <= 90
 
+  // Five minutes, and then the fewest whole minutes that cover the distance.
+  claim (result - 6) * @km_per_minute < from.kilometers_to(to) <= (result - 5) * @km_per_minute
+
   climb_and_circuit_minutes + from.kilometers_to(to).ceil_div(@km_per_minute)
 }
 
 pub fn Plane.burn(self, from: Island, to: Island) -> Int {
   claim 0 < result <= 270
 
+  // Every claim about fuel calls this, so none of them would notice a change to it.
+  claim result == @minutes(from, to) * @burn_per_minute
+
   @minutes(from, to) * @burn_per_minute
 }
 
-pub fn Plane.reserve(self) -> Int { reserve_minutes * @burn_per_minute }
+pub fn Plane.reserve(self) -> Int {
+  claim result == 30 * @burn_per_minute
+
+  reserve_minutes * @burn_per_minute
+}
 
 expect Plane.pelican.minutes(:anselm, :galleon) == 37
 expect Plane.tern.minutes(:galleon, :anselm) == 29

@@ -5,6 +5,10 @@ import ./plan { Plan }
 import ./score
 
 pub fn wins(day: Day, plan: Plan) -> Bool {
+  claim result
+    == (clearance.clear(day, plan) is some(cleared)
+      and score.everyone_gets_home(day, cleared.timetable.pelican + cleared.timetable.tern))
+
   clearance.clear(day, plan) is some(cleared) and score.points(cleared) == score.full_marks(day)
 }
 

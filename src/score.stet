@@ -26,7 +26,7 @@ pub fn outcome(day: Day, flights: [Flight], id: PartyId) -> Outcome {
 }
 
 // A flight lands the party at its home before sunset, and no later one takes it away again.
-spec fn gets_home(party: Party, id: PartyId, flights: [Flight], sunset: Time) -> Bool {
+pub spec fn gets_home(party: Party, id: PartyId, flights: [Flight], sunset: Time) -> Bool {
   any flight in flights {
     flight.riders.has(id)
       and flight.to == party.home
@@ -54,6 +54,8 @@ fn points_for(cleared: Cleared, id: PartyId) -> Int {
 pub fn points(cleared: Cleared) -> Int {
   claim result == range_list(0, cleared.day.parties.size).sum(id => earned(cleared, id))
   claim 0 <= result <= cleared.day.parties.sum(party => worth(party))
+  claim (result == full_marks(cleared.day))
+    == everyone_gets_home(cleared.day, cleared.timetable.pelican + cleared.timetable.tern)
 
   var total = 0
   for id in 0..cleared.day.parties.size { total += points_for(cleared, id) }
@@ -62,10 +64,20 @@ pub fn points(cleared: Cleared) -> Int {
 
 pub fn full_marks(day: Day) -> Int { day.parties.sum(party => worth(party)) }
 
+pub spec fn everyone_gets_home(day: Day, flights: [Flight]) -> Bool {
+  every id, party in day.parties { gets_home(party, id, flights, day.sunset) }
+}
+
 pub type Stars = Int where 0 <= it <= 3
 
 // Half of the day's points earn one star, three quarters two, and all of them three.
 pub fn stars(scored: Int, possible: Int) -> Stars {
+  claim if 0 <= scored <= possible {
+    (result >= 1) == (2 * scored >= possible)
+      and (result >= 2) == (4 * scored >= 3 * possible)
+      and (result == 3) == (scored == possible)
+  }
+
   if scored >= possible { return 3 }
   if scored * 4 >= possible * 3 { return 2 }
   if scored * 2 >= possible { 1 } else { 0 }

@@ -68,17 +68,32 @@ spec fn follows(route: Route, flights: [Flight]) -> Bool {
     and every i, leg in route.legs { flights[i].to == leg.to and flights[i].riders == leg.riders }
 }
 
-pub fn fly_route(plane: Plane, base: Island, opens: Time, route: Route) -> List<Flight> {
-  claim follows(route, result)
-  claim is_one_trip(plane, base, result)
-  claim never_runs_short(plane, result)
+// A plane leaves when the day opens, and then 10 minutes after each landing, unless it's held.
+spec fn is_on_time(opens: Time, route: Route, flights: [Flight]) -> Bool {
+  flights.size == route.legs.size and every i, flight in flights {
+    flight.leaves == route.legs[i].wait + if i == 0 { opens } else { flights[i - 1].lands + 10 }
+  }
+}
 
-  // No fuel is carried to a pump but the reserve, so none displaces a rider for nothing.
-  claim every flight in result {
+// A plane has just its reserve when it reaches a pump, today or tomorrow, so no fuel displaces a
+// rider for nothing.
+spec fn wastes_no_fuel(plane: Plane, flights: [Flight]) -> Bool {
+  every i, flight in flights {
+    spare = flight.fuel - plane.burn(flight.from, flight.to) - plane.reserve()
     if flight.to.sells_fuel {
-      flight.fuel == plane.burn(flight.from, flight.to) + plane.reserve()
+      spare == 0
+    } else {
+      i + 1 < flights.size or spare == plane.burn(flight.to, fuel.nearest_pump(plane, flight.to))
     }
   }
+}
+
+pub fn fly_route(plane: Plane, base: Island, opens: Time, route: Route) -> List<Flight> {
+  claim follows(route, result)
+  claim is_on_time(opens, route, result)
+  claim is_one_trip(plane, base, result)
+  claim never_runs_short(plane, result)
+  claim wastes_no_fuel(plane, result)
 
   stops = route.stops(base)
   loads = fuel.loads(plane, stops)
@@ -110,6 +125,9 @@ pub data Timetable { pelican: List<Flight>, tern: List<Flight> }
 
 pub fn Timetable.new(day: Day, plan: Plan) -> Timetable {
   claim follows(plan.pelican, result.pelican) and follows(plan.tern, result.tern)
+  claim is_on_time(day.opens, plan.pelican, result.pelican)
+  claim is_on_time(day.opens, plan.tern, result.tern)
+  claim wastes_no_fuel(:pelican, result.pelican) and wastes_no_fuel(:tern, result.tern)
 
   Timetable {
     pelican: fly_route(:pelican, day.pelican_base, day.opens, plan.pelican),
