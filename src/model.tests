@@ -8,7 +8,7 @@ import ./islands { Island }
 import ./plan { Leg, Plan }
 import ./planes { Plane, allowance }
 import ./score
-import ./timetable { Timetable }
+import ./timetable { Flight, Timetable }
 
 fn minutes(plane: Plane, from: Island, to: Island) -> Int {
   km = (F64(from.east - to.east).powi(2) + F64(from.south - to.south).powi(2)).sqrt().floor()
@@ -28,7 +28,7 @@ fn fill_up(plane: Plane, pump: Island, ahead: [Leg]) -> Int {
     * plane.burn_per_minute
 }
 
-// `due` is when it next takes off or lands.
+// `due` is when it next takes off or lands. `log` ends with the flight that it's on, if it's up.
 data Aircraft {
   plane: Plane,
   here: Island,
@@ -36,12 +36,21 @@ data Aircraft {
   due: Int,
   is_up: Bool = false,
   fuel: Int = 0,
+  log: List<Entry> = [],
 }
 
-// `here` is none in the air, and `since` is the first minute in which it can leave.
-data Traveler { here: Island?, since: Int }
+// A flight as it turned out. `is_legal` leaves out whether its riders were there to board.
+pub data Entry { flight: Flight, weight: Int, people: Int, fuel_left: Int, is_legal: Bool }
 
-data Flown { points: Int, takeoff_fuel: List<Int> }
+// `here` is none in the air, and `since` is the first minute in which it can leave.
+pub data Traveler { here: Island?, since: Int, has_flown: Bool = false, has_missed: Bool = false }
+
+// `log` has Pelican's flights, and then Tern's.
+pub data Flown { log: List<Entry>, travelers: List<Traveler>, points: Int }
+
+pub fn Flown.keeps_the_rules(self) -> Bool {
+  @log.all(entry => entry.is_legal) and not @travelers.any(traveler => traveler.has_missed)
+}
 
 fn take_off(
   today: Day,
@@ -49,35 +58,61 @@ fn take_off(
   ahead: [Leg],
   edit craft: Aircraft,
   edit travelers: List<Traveler>,
-) -> Bool {
+) {
   if craft.here.sells_fuel { craft.fuel = fill_up(craft.plane, craft.here, ahead) }
-  var weight = craft.fuel, people = 0
+  var weight = 0, people = 0
   for id in ahead[0].riders {
-    if travelers[id].here != craft.here or travelers[id].since > now { return false }
-    travelers[id].here = none
+    edit rider = travelers[id]
+    if rider.here != craft.here or rider.since > now { rider.has_missed = true }
+    rider.here = none
     weight += today.parties[id].weight
     people += today.parties[id].people
   }
 
   craft.is_up = true
   craft.due = now + minutes(craft.plane, craft.here, ahead[0].to)
-  limit = allowance(craft.plane, craft.here) else return false
-  weight <= limit
+  is_legal = allowance(craft.plane, craft.here) is some(limit)
+    and craft.fuel + weight <= limit
     and people <= craft.plane.seats
     and craft.fuel <= craft.plane.tank
     and ahead[0].to != craft.here
     and (craft.here.is_lit or now < today.sunset)
+  flight = Flight {
+    plane: craft.plane,
+    from: craft.here,
+    to: ahead[0].to,
+    leaves: now,
+    lands: craft.due,
+    fuel: craft.fuel,
+    riders: ahead[0].riders,
+  }
+
+  craft.log.push(Entry { flight, weight, people, fuel_left: craft.fuel, is_legal })
 }
 
-// Returns none if a rule is broken on the way.
-fn fly(today: Day, draft: Plan) -> Flown? {
+fn land(today: Day, now: Int, leg: Leg, edit craft: Aircraft, edit travelers: List<Traveler>) {
+  edit entry = craft.log[craft.flown]
+  entry.fuel_left = craft.fuel
+  if allowance(craft.plane, leg.to) is none or (not leg.to.is_lit and now >= today.sunset) {
+    entry.is_legal = false
+  }
+
+  for id in leg.riders {
+    travelers[id] = Traveler { ..travelers[id], here: leg.to, since: now + 1, has_flown: true }
+  }
+
+  craft = Aircraft { ..craft, here: leg.to, flown: craft.flown + 1, due: now + 10, is_up: false }
+}
+
+// Flies on past a broken rule, since the board shows the whole of such a plan.
+pub fn fly(today: Day, draft: Plan) -> Flown {
   var travelers = today.parties.map(party => Traveler { here: party.from, since: party.ready })
   var fleet = [
     Aircraft { plane: :pelican, here: today.pelican_base, due: today.opens },
     Aircraft { plane: :tern, here: today.tern_base, due: today.opens },
   ]
   routes = [draft.pelican.legs, draft.tern.legs]
-  var takeoff_fuel = [List<Int>(), List<Int>()], now = today.opens
+  var now = today.opens
   while fleet[0].flown < routes[0].size or fleet[1].flown < routes[1].size {
     for i in 0..2 {
       edit craft = fleet[i]
@@ -86,22 +121,9 @@ fn fly(today: Day, draft: Plan) -> Flown? {
       if craft.is_up {
         craft.fuel -= craft.plane.burn_per_minute
         expect craft.fuel >= 30 * craft.plane.burn_per_minute
-        if now < craft.due { continue }
-        if allowance(craft.plane, leg.to) is none or (not leg.to.is_lit and now >= today.sunset) {
-          return none
-        }
-
-        for id in leg.riders { travelers[id] = Traveler { here: leg.to, since: now + 1 } }
-        craft = Aircraft {
-          ..craft,
-          here: leg.to,
-          flown: craft.flown + 1,
-          due: now + 10,
-          is_up: false,
-        }
+        if now == craft.due { land(today, now, leg, edit craft, edit travelers) }
       } else if now == craft.due + leg.wait {
-        if not take_off(today, now, ahead, edit craft, edit travelers) { return none }
-        takeoff_fuel[i].push(craft.fuel)
+        take_off(today, now, ahead, edit craft, edit travelers)
       }
     }
 
@@ -115,7 +137,7 @@ fn fly(today: Day, draft: Plan) -> Flown? {
     }
   }
 
-  Flown { points, takeoff_fuel: takeoff_fuel[0] + takeoff_fuel[1] }
+  Flown { log: fleet[0].log + fleet[1].log, travelers, points }
 }
 
 fn change_at_random(edit rng: Rng, today: Day, edit draft: Plan) {
@@ -136,7 +158,7 @@ fn change_at_random(edit rng: Rng, today: Day, edit draft: Plan) {
 }
 
 // Random plans nearly all break a rule, so these are a few changes away from a winning one.
-test "the game clears, fuels and scores plans as the model does" {
+test "the game times, fuels, clears and scores plans as the model does" {
   set_time_limit(120s)
   var rng = random.new(1), allowed = 0, refused = 0
   for number in 1..=100 {
@@ -144,12 +166,11 @@ test "the game clears, fuels and scores plans as the model does" {
     for _ in 0..50 {
       var draft = copy set.answer
       for _ in 0..=rng.below(3) { change_at_random(edit rng, set.day, edit draft) }
-      expect fly(set.day, draft) == clearance.clear(set.day, draft).map(cleared => Flown {
-        points: score.points(cleared),
-        takeoff_fuel: Timetable(set.day, draft).flights().map(flight => flight.fuel),
-      })
-
-      if fly(set.day, draft) is none { refused += 1 } else { allowed += 1 }
+      flown = fly(set.day, draft)
+      expect Timetable(set.day, draft).flights() == flown.log.map(entry => entry.flight)
+      expect clearance.clear(set.day, draft).map(cleared => score.points(cleared))
+        == if flown.keeps_the_rules() { flown.points } else { none }
+      if flown.keeps_the_rules() { allowed += 1 } else { refused += 1 }
     }
   }
 
@@ -160,6 +181,7 @@ test "the model agrees that every day's answer gets everyone home" {
   set_time_limit(120s)
   for number in 1..=calendar.last_day {
     set = calendar.puzzle_for(number)
-    expect fly(set.day, set.answer)?.points == score.full_marks(set.day)
+    flown = fly(set.day, set.answer)
+    expect flown.keeps_the_rules() and flown.points == score.full_marks(set.day)
   }
 }
