@@ -79,13 +79,16 @@ fn flight_row(today: Day, flight: Flight, fault: Fault?, is_selected: Bool, colu
     run(times, Style { color: if fault is none { :usual } else { :red }, reverse: is_selected }),
     run(" "),
   ]
-  allowed = allowance(flight.plane, flight.from) else return start + [run("no runway", look.bad)]
+  (some(allowed), some(spare)) = (
+    allowance(flight.plane, flight.from),
+    clearance.spare_weight(today, flight),
+  ) else return start + [run("no runway", look.bad)]
 
   payload = clearance.payload(today, flight)
   verdict = if fault is some(found) {
     run(" {label(found)}", look.bad)
   } else {
-    run(" {allowed - flight.fuel - payload} kg free", look.faint)
+    run(" {spare} kg free", look.faint)
   }
 
   cells = (columns - text_columns).clamp(1, widest_gauge)

@@ -38,6 +38,18 @@ pub fn seats_taken(day: Day, flight: Flight) -> Int {
   people
 }
 
+// The weight that the flight could still lift, or none if the plane can't use that runway.
+pub fn spare_weight(day: Day, flight: Flight) -> Int? {
+  claim (result is none) == (allowance(flight.plane, flight.from) is none)
+  claim if result is some(spare) {
+    allowance(flight.plane, flight.from) is some(allowed)
+      and flight.fuel + weight_aboard(day, flight) + spare == allowed
+  }
+
+  allowed = try allowance(flight.plane, flight.from)
+  allowed - flight.fuel - payload(day, flight)
+}
+
 fn is_open(day: Day, island: Island, time: Time) -> Bool { island.is_lit or time < day.sunset }
 
 // What's wrong with the flight itself, whoever else flies that day.
@@ -45,20 +57,19 @@ fn own_fault(day: Day, flight: Flight) -> Fault? {
   claim (result is none) == is_flyable(day, flight)
 
   if flight.from == flight.to { return :goes_nowhere }
-  allowed = allowance(flight.plane, flight.from) else return :unusable_runway(flight.from)
+  spare = spare_weight(day, flight) else return :unusable_runway(flight.from)
   if not flight.plane.can_use(flight.to) { return :unusable_runway(flight.to) }
   if not is_open(day, flight.from, flight.leaves) { return :after_dark(flight.from) }
   if not is_open(day, flight.to, flight.lands) { return :after_dark(flight.to) }
   if flight.fuel > flight.plane.tank { return :tank_too_small }
   if seats_taken(day, flight) > flight.plane.seats { return :too_few_seats }
-
-  load = flight.fuel + payload(day, flight)
-  if load > allowed { :overweight(load - allowed) } else { none }
+  if spare < 0 { :overweight(-spare) } else { none }
 }
 
 // Returns the first thing that's wrong with one of the day's flights.
 pub fn fault(day: Day, flights: [Flight], flight: Flight) -> Fault? {
   claim (result is none) == (is_flyable(day, flight) and everyone_boards(day, flights, flight))
+  claim if result is some(found) { is_true_of(found, day, flights, flight) }
 
   if own_fault(day, flight) is some(found) { return found }
   for id, party in day.parties {
@@ -112,6 +123,26 @@ spec fn is_flyable(day: Day, flight: Flight) -> Bool {
     and people_aboard(day, flight) <= flight.plane.seats
     and (flight.from.is_lit or flight.leaves < day.sunset)
     and (flight.to.is_lit or flight.lands < day.sunset)
+}
+
+// The player is never sent to mend something that isn't wrong.
+spec fn is_true_of(found: Fault, day: Day, flights: [Flight], flight: Flight) -> Bool {
+  match found {
+    :goes_nowhere => flight.from == flight.to
+    :unusable_runway(island) =>
+      (island == flight.from or island == flight.to) and allowance(flight.plane, island) is none
+    :after_dark(island) => not island.is_lit
+      and ((island == flight.from and flight.leaves >= day.sunset)
+        or (island == flight.to and flight.lands >= day.sunset))
+    :tank_too_small => flight.fuel > flight.plane.tank
+    :too_few_seats => people_aboard(day, flight) > flight.plane.seats
+    :overweight(excess) => excess > 0
+      and allowance(flight.plane, flight.from) is some(allowed)
+      and flight.fuel + weight_aboard(day, flight) - excess == allowed
+    :missed(id, miss) => day.parties.get(id) is some(party)
+      and flight.riders.has(id)
+      and journeys.miss(flight, party, id, flights) == miss
+  }
 }
 
 spec fn everyone_boards(day: Day, flights: [Flight], flight: Flight) -> Bool {

@@ -5,7 +5,7 @@ import ./clearance
 import ./day { Day, Party, Time }
 import ./islands { Island }
 import ./plan { Leg, Plan, wait_step }
-import ./planes { Plane, allowance }
+import ./planes { Plane }
 import ./timetable { Flight, Timetable }
 
 const families: List<Text> = [
@@ -139,8 +139,7 @@ fn can_book(today: Day, planned: Timetable, trip: Trip) -> Bool {
 }
 
 fn spare_weight(today: Day, flight: Flight) -> Int {
-  allowed = allowance(flight.plane, flight.from) else panic("the route was cleared")
-  allowed - flight.fuel - clearance.payload(today, flight)
+  clearance.spare_weight(today, flight) else panic("the route was cleared")
 }
 
 // Makes a party that fits on all of these flights.
@@ -206,7 +205,7 @@ fn with_a_shorter_wait(today: Day, answer: Plan) -> Plan? {
 fn fuel_displaces_someone(today: Day, planned: Timetable) -> Bool {
   planned.flights().any(flight => {
     spare = spare_weight(today, flight)
-    spare < lightest_person <= spare + flight.fuel - flight.burn() - flight.plane.reserve()
+    spare < lightest_person <= spare + flight.fuel_for_later()
   })
 }
 

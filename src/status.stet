@@ -43,7 +43,7 @@ fn weights(today: Day, flight: Flight) -> Text {
 }
 
 fn fuel_line(flight: Flight) -> Text {
-  later = flight.fuel - flight.burn() - flight.plane.reserve()
+  later = flight.fuel_for_later()
   onward = if later > 0 { " + {later} to go on to a pump" } else { "" }
   "Fuel {flight.fuel} kg = {flight.burn()} for this flight{onward} + {flight.plane.reserve()} reserve."
 }

@@ -22,6 +22,9 @@ pub fn Flight.carries(self, party: PartyId) -> Bool { @riders.has(party) }
 
 pub fn Flight.burn(self) -> Int { @plane.burn(@from, @to) }
 
+// What's aboard beyond this flight's burn and the reserve.
+pub fn Flight.fuel_for_later(self) -> Int { @fuel - @burn() - @plane.reserve() }
+
 // One plane's flights follow on from each other, starting at its base.
 pub spec fn is_one_trip(plane: Plane, base: Island, flights: [Flight]) -> Bool {
   every i, flight in flights {
@@ -86,6 +89,23 @@ spec fn wastes_no_fuel(plane: Plane, flights: [Flight]) -> Bool {
       i + 1 < flights.size or spare == plane.burn(flight.to, fuel.nearest_pump(plane, flight.to))
     }
   }
+}
+
+// The fuel for later is just what the later flights burn on the way to a pump. `last` is the flight
+// that reaches one, or else it ends the day, and tomorrow's flight to the nearest counts too.
+pub proof fn later_fuel_adds_up(plane: Plane, flights: [Flight], first: Size, last: Size) {
+  require never_runs_short(plane, flights) and wastes_no_fuel(plane, flights)
+  require first <= last < flights.size
+  require every flight in flights { flight.plane == plane }
+  require every i in first..last { not flights[i].to.sells_fuel }
+  require flights[last].to.sells_fuel or last + 1 == flights.size
+  claim flights[first].fuel_for_later()
+    == flights[first + 1..last + 1].sum(flight => plane.burn(flight.from, flight.to))
+      + fuel.overnight(plane, flights[last].to)
+      - plane.reserve()
+  decreases last - first
+
+  if first < last { later_fuel_adds_up(plane, flights, first + 1, last) }
 }
 
 pub fn fly_route(plane: Plane, base: Island, opens: Time, route: Route) -> List<Flight> {

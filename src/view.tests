@@ -1,38 +1,7 @@
 // These tests play the game with no terminal.
 import ./calendar { DayNumber }
 import ./plan { Route }
-
-const up = "\x1b[A"
-const down = "\x1b[B"
-const left = "\x1b[D"
-const right = "\x1b[C"
-
-data Game { app: App, session: ui.Session }
-
-fn Game.new(number: DayNumber, size: (Int, Int) = (80, 24)) -> Game {
-  Game { app: App(number), session: ui.Session.new(size) }
-}
-
-// Types the keys, and returns the text on the screen.
-fn Game.press(edit self, keys: Str) -> Text {
-  @session.send_keys(keys, uses_alt: false)
-  @session.render((edit provider) => with ui.View = edit provider { show(edit @app) }).text()
-}
-
-// Lets some of the day's minutes pass, and returns the text on the screen.
-fn Game.watch(edit self, minutes: Int) -> Text {
-  for _ in 0..minutes {
-    @session.advance(flying.minute)
-    _ = @press("")
-  }
-
-  @press("")
-}
-
-fn screen_after(number: DayNumber, keys: Str) -> Text {
-  var game = Game(number)
-  game.press(keys)
-}
+import ./player { Game, down, left, right, screen_after, up }
 
 test "an island's letter adds a stop after the selected one" {
   expect screen_after(1, "b").contains("▸16:45 A→B 17:06")

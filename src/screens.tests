@@ -1,0 +1,142 @@
+// These tests read the screens for drawn plans, and compare what they show with the model's day.
+import random { Rng }
+import ./calendar
+import ./day { Day, clock }
+import ./model { Entry, Flown }
+import ./planes { Plane, allowance }
+import ./player { Game, down, left, right, up }
+
+// The narrowest screen, so that anything that's cut off shows, and too tall to scroll.
+const columns = 80
+const rows = 70
+
+// Random plans nearly all break a rule, so these are a few edits away from a winning one.
+fn drawn_game(edit rng: Rng) -> Game {
+  var game = Game(rng.between(1, calendar.last_day), (columns, rows))
+  game.app.show_answer()
+  for _ in 0..rng.below(4) {
+    change = match rng.below(4) {
+      0 => "{"abcdefgh"[rng.below(8)..][..1]}"
+      1 => "{"x[]"[rng.below(3)..][..1]}"
+      2 => "+".repeat(rng.between(1, 4))
+      else => "{rng.between(1, 9)}"
+    }
+
+    side = if rng.chance(0.5) { left } else { right }
+    _ = game.press(side + up.repeat(9) + down.repeat(rng.between(1, 6)) + change)
+  }
+
+  game
+}
+
+fn Game.model(self) -> Flown { model.fly(@app.desk.day(), @app.desk.plan()) }
+
+// A flight on the board: its row, and the riders that are nested under it.
+data Block { row: Text, riders: Text = "" }
+
+// Pelican's flights, and then Tern's.
+fn read_board(screen: Str) -> List<Block> {
+  var blocks = List<Block>()
+  for side in 0..2 {
+    for line in screen.lines()[2..] {
+      cells = line.pad_end(columns).char_list()[side * columns / 2..][..columns / 2]
+      text = cells.map(cell => "{cell}").join("")
+      if text.is_blank() { break }
+      if text.contains("→") {
+        blocks.push(Block { row: text.trim() })
+      } else if not text.contains("waits") {
+        blocks[blocks.size - 1].riders.add(text)
+      }
+    }
+  }
+
+  blocks
+}
+
+fn Block.is_marked(self) -> Bool { not @row.ends_with("kg free") }
+
+fn check_block(today: Day, block: Block, entry: Entry, flown: Flown) {
+  flight = entry.flight
+  expect block.row.contains(
+    "{clock(flight.leaves)} {flight.from.letter()}→{flight.to.letter()} {clock(flight.lands)}"
+  )
+  for id, party in today.parties {
+    expect block.riders.contains("{id + 1} {party.name}") == flight.riders.has(id)
+  }
+
+  // The model doesn't say where a party is once it has missed a flight.
+  if not entry.is_legal { expect block.is_marked() }
+  if entry.is_legal and not flight.riders.any(id => flown.travelers[id].has_missed) {
+    expect not block.is_marked()
+  }
+
+  limit = allowance(flight.plane, flight.from) else return
+  load = flight.fuel + entry.weight
+  if not block.is_marked() { expect block.row.ends_with(" {limit - load} kg free") }
+  if block.row.ends_with("over") { expect block.row.ends_with(" {load - limit} kg over") }
+}
+
+test "the board shows each flight's times, riders and free weight, and marks what's grounded" {
+  set_time_limit(120s)
+  var rng = random.new(1), allowed = 0, refused = 0
+  for _ in 0..400 {
+    var game = drawn_game(edit rng)
+    (screen, flown, today) = (game.press(""), game.model(), copy game.app.desk.day())
+    blocks = read_board(screen)
+    expect blocks.size == flown.log.size
+    for i, entry in flown.log { check_block(today, blocks[i], entry, flown) }
+
+    marked = blocks.count(block => block.is_marked())
+    expect (marked == 0) == flown.keeps_the_rules()
+    expect screen.lines()[0].contains(
+      if marked == 0 {
+        " {flown.points} of {today.parties.sum(party => max(5, 10 * Int(party.people)))} points"
+      } else {
+        " {marked} {if marked == 1 { "flight" } else { "flights" }} grounded"
+      }
+    )
+
+    _ = game.press("\r")
+    expect (game.app.phase is :flying(_, _)) == (marked == 0)
+    if marked == 0 { allowed += 1 } else { refused += 1 }
+  }
+
+  expect allowed > 100 and refused > 100
+}
+
+fn check_status(screen: Str, entry: Entry, is_marked: Bool) {
+  [load_line, fuel_line, _] = screen.lines().last_items(3) else panic("the screen has rows")
+  flight = entry.flight
+  reserve = 30 * flight.plane.burn_per_minute
+  onward = if entry.fuel_left > reserve {
+    " + {entry.fuel_left - reserve} to go on to a pump"
+  } else {
+    ""
+  }
+
+  expect fuel_line.trim()
+    == "Fuel {flight.fuel} kg = {flight.fuel - entry.fuel_left} for this flight{onward} + {reserve} reserve."
+
+  expect load_line.starts_with(" To ") == not is_marked
+  limit = allowance(flight.plane, flight.from) else return
+  weights = "{entry.weight} kg + {flight.fuel} fuel, and {flight.from.title} allows {limit}."
+  if not is_marked {
+    expect load_line.trim()
+      == "To {flight.to.title}, {entry.people} of {flight.plane.seats} seats: {weights}"
+  } else if load_line.contains("overweight") {
+    expect load_line.trim() == "{flight.fuel + entry.weight - limit} kg overweight: {weights}"
+  }
+}
+
+test "the status lines add up the selected flight's load and fuel" {
+  set_time_limit(120s)
+  var rng = random.new(2)
+  for _ in 0..150 {
+    var game = drawn_game(edit rng)
+    blocks = read_board(game.press("{right}{up.repeat(12)}{left}{up.repeat(12)}"))
+    for i, entry in game.model().log {
+      side = if entry.flight.plane == :pelican { left } else { right }
+      check_status(game.press(side + down), entry, blocks[i].is_marked())
+    }
+  }
+}
