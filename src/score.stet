@@ -18,11 +18,29 @@ pub fn worth(party: Party) -> Int {
 
 pub fn outcome(day: Day, flights: [Flight], id: PartyId) -> Outcome {
   require id < day.parties.size
+  claim match result {
+    :home(time) => time < day.sunset and ends_at(day.parties[id].home, time, id, flights)
+    :home_after_dark(time) =>
+      time >= day.sunset and ends_at(day.parties[id].home, time, id, flights)
+    :left_at(island) => island != day.parties[id].home
+      and any flight in flights { ends_at(island, flight.lands, id, flights) }
+    :never_left => every flight in flights { not flight.riders.has(id) }
+  }
 
   last = flights.filter(flight => flight.carries(id)).max_by(flight => flight.lands)
     else return :never_left
   if last.to != day.parties[id].home { return :left_at(last.to) }
   if last.lands < day.sunset { :home(last.lands) } else { :home_after_dark(last.lands) }
+}
+
+// The party's last flight lands on this island at this time.
+spec fn ends_at(island: Island, time: Time, id: PartyId, flights: [Flight]) -> Bool {
+  (any flight in flights {
+    flight.riders.has(id) and flight.to == island and flight.lands == time
+  })
+    and every flight in flights {
+      if flight.riders.has(id) { flight.lands <= time }
+    }
 }
 
 // A flight lands the party at its home before sunset, and no later one takes it away again.
@@ -37,7 +55,7 @@ pub spec fn gets_home(party: Party, id: PartyId, flights: [Flight], sunset: Time
   }
 }
 
-spec fn earned(cleared: Cleared, id: PartyId) -> Int {
+pub spec fn earned(cleared: Cleared, id: PartyId) -> Int {
   party = cleared.day.parties.get(id) else return 0
   flights = cleared.timetable.pelican + cleared.timetable.tern
   if gets_home(party, id, flights, cleared.day.sunset) { worth(party) } else { 0 }

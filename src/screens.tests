@@ -1,8 +1,8 @@
 // These tests read the screens for drawn plans, and compare what they show with the model's day.
 import random { Rng }
 import ./calendar
-import ./day { Day, clock }
-import ./model { Entry, Flown }
+import ./day { Day, Party, clock }
+import ./model { Entry, Flown, Traveler }
 import ./planes { Plane, allowance }
 import ./player { Game, down, left, right, up }
 
@@ -30,6 +30,8 @@ fn drawn_game(edit rng: Rng) -> Game {
 }
 
 fn Game.model(self) -> Flown { model.fly(@app.desk.day(), @app.desk.plan()) }
+
+fn worth(party: Party) -> Int { max(5, 10 * Int(party.people)) }
 
 // A flight on the board: its row, and the riders that are nested under it.
 data Block { row: Text, riders: Text = "" }
@@ -90,7 +92,7 @@ test "the board shows each flight's times, riders and free weight, and marks wha
     expect (marked == 0) == flown.keeps_the_rules()
     expect screen.lines()[0].contains(
       if marked == 0 {
-        " {flown.points} of {today.parties.sum(party => max(5, 10 * Int(party.people)))} points"
+        " {flown.points} of {today.parties.sum(party => worth(party))} points"
       } else {
         " {marked} {if marked == 1 { "flight" } else { "flights" }} grounded"
       }
@@ -139,4 +141,77 @@ test "the status lines add up the selected flight's load and fuel" {
       check_status(game.press(side + down), entry, blocks[i].is_marked())
     }
   }
+}
+
+// The mark beside a party whose flights can all be flown, and then its line in the results.
+fn fate(today: Day, party: Party, traveler: Traveler) -> (Text, Text) {
+  island = traveler.here else panic("the planes have landed")
+  landed = clock(traveler.since - 1)
+  if not traveler.has_flown { return ("-", "still at {island.title}") }
+  if island != party.home {
+    return ("at {island.letter()}", "stranded at {island.title}")
+  }
+
+  if traveler.since > today.sunset { return ("too late", "home after dark, at {landed}") }
+  ("✓ {landed}", "home at {landed}")
+}
+
+test "each traveler's mark says where the plan leaves them" {
+  set_time_limit(120s)
+  var rng = random.new(3), seen = Set<Text>()
+  for _ in 0..300 {
+    var game = drawn_game(edit rng)
+    (screen, flown, today) = (game.press(""), game.model(), copy game.app.desk.day())
+    blocks = read_board(screen)
+    heading =
+      screen.lines().find_where(line => line.starts_with(" Travelers")) else panic("it's listed")
+    for id, party in today.parties {
+      mark = if flown.travelers[id].has_missed {
+        "missed"
+      } else if blocks.any(block => block.is_marked() and block.riders.contains(" {party.name}")) {
+        "grounded"
+      } else {
+        fate(today, party, flown.travelers[id]).0
+      }
+
+      line = screen.lines()[heading + 1 + id]
+      ready = if party.ready > today.opens { clock(party.ready) } else { "     " }
+      expect line.starts_with(" {id + 1} {party.name}")
+      expect line.contains(
+        " {party.weight} {party.from.letter()}→{party.home.letter()}  {ready}  {mark}"
+      )
+      seen.add(mark.cut(' ').0)
+    }
+  }
+
+  expect seen == Set.of(["missed", "grounded", "✓", "too", "at", "-"])
+}
+
+test "the results give each party's fate, and points that add up to the score" {
+  set_time_limit(120s)
+  var rng = random.new(4), seen = Set<Text>()
+  for _ in 0..400 {
+    var game = drawn_game(edit rng)
+    (flown, today) = (game.model(), copy game.app.desk.day())
+    if not flown.keeps_the_rules() { continue }
+
+    screen = game.press("\r\r")
+    var total = 0
+    for id, party in today.parties {
+      ending = fate(today, party, flown.travelers[id]).1
+      earned = if ending.starts_with("home at") { worth(party) } else { 0 }
+      points = if earned > 0 { "+{earned} " } else { "" }
+      expect screen.lines()[3 + id].words().list().join(" ")
+        == "{points}{party.name} for {party.home.title} {ending}"
+      total += earned
+      seen.add(ending.first_bytes(7))
+    }
+
+    possible = today.parties.sum(party => worth(party))
+    stars = [2, 3, 4].map(quarters => if 4 * total >= quarters * possible { "★" } else { "☆" })
+    expect total == flown.points
+      and screen.contains("{stars.join("")}  {total} of {possible} points")
+  }
+
+  expect seen == Set.of(["home at", "home af", "strande", "still a"])
 }

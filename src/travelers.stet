@@ -1,11 +1,11 @@
 // The list of the day's parties, and where the plan leaves each one.
 import extra/tui { Frame, Run, Style }
-import ./clearance
+import ./clearance { Cleared }
 import ./day { Day, Party, PartyId, clock }
 import ./desk { Desk }
 import ./journeys
 import ./look { run }
-import ./score
+import ./score { Outcome }
 import ./timetable { Flight }
 
 pub const columns = 42
@@ -18,7 +18,7 @@ pub fn draw(edit frame: Frame, desk: Desk) {
     style = if selected is some(flight) { emphasis(flight, party, id, flights) } else { look.plain }
     frame.put_row(0, id + 1, [
       run(" {id + 1} {booking(desk.day(), party)}  ", style),
-      progress(desk.day(), id, flights),
+      mark(standing(desk.day(), id, flights)),
     ])
   }
 }
@@ -36,21 +36,52 @@ fn booking(today: Day, party: Party) -> Text {
   "{party.name.pad_end(10)}{people} {weight} {party.from.letter()}→{party.home.letter()}  {ready}"
 }
 
-fn progress(today: Day, id: PartyId, flights: [Flight]) -> Run {
+// What a draft does for a party. It has an outcome only if all of its own flights can be flown.
+type Standing = missed | grounded | flown(Outcome)
+
+fn standing(today: Day, id: PartyId, flights: [Flight]) -> Standing {
+  require id < today.parties.size
+
+  // A party is marked as home only if it gets there, on flights that can all be flown.
+  claim if result is :flown(:home(_)) {
+    score.gets_home(today.parties[id], id, flights, today.sunset) and every flight in flights {
+      if flight.riders.has(id) { clearance.fault(today, flights, flight) is none }
+    }
+  }
+
   party = today.parties[id]
   rides = flights.filter(flight => flight.carries(id))
-  if rides.any(flight => journeys.miss(flight, party, id, flights) is not none) {
-    return run("missed", look.bad)
+  if rides.any(flight => journeys.miss(flight, party, id, flights) is not none) { return :missed }
+  if rides.any(flight => clearance.fault(today, flights, flight) is not none) { return :grounded }
+  :flown(score.outcome(today, flights, id))
+}
+
+// Once a plan is cleared, those who are marked as home are exactly those who score.
+pub proof fn marks_match_the_score(cleared: Cleared, id: PartyId) {
+  require id < cleared.day.parties.size
+
+  spec flights = cleared.timetable.flights()
+  claim standing(cleared.day, id, flights) is :flown(outcome)
+    and (outcome is :home(_)) == (score.earned(cleared, id) > 0)
+
+  prove every flight in flights { flight.leaves < flight.lands }
+  prove every other, party in cleared.day.parties {
+    journeys.misses_nothing(party, other, flights)
+  } by {
+    journeys.boardings_decide(party, other, flights)
   }
 
-  if rides.any(flight => clearance.fault(today, flights, flight) is not none) {
-    return run("grounded", look.bad)
-  }
+  prove every flight in flights { clearance.fault(cleared.day, flights, flight) is none }
+  prove journeys.is_never_split(id, flights)
+}
 
-  match score.outcome(today, flights, id) {
-    :home(time) => run("✓ {clock(time)}", look.good)
-    :home_after_dark(_) => run("too late", look.bad)
-    :left_at(island) => run("at {island.letter()}", look.fuel)
-    :never_left => run("-", look.faint)
+fn mark(party: Standing) -> Run {
+  match party {
+    :missed => run("missed", look.bad)
+    :grounded => run("grounded", look.bad)
+    :flown(:home(time)) => run("✓ {clock(time)}", look.good)
+    :flown(:home_after_dark(_)) => run("too late", look.bad)
+    :flown(:left_at(island)) => run("at {island.letter()}", look.fuel)
+    :flown(:never_left) => run("-", look.faint)
   }
 }
