@@ -33,3 +33,5 @@
   them off the legs where it can't.
 - A party whose home isn't later on the route is seated for just the selected flight.
 - A day is the same for everyone, and day 1 follows day 365.
+- The radio brings a party home only on the landing that ends its day there, and says so if that's
+  after dark.

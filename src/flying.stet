@@ -4,9 +4,10 @@ import extra/tui { Run, Style }
 import ./app { App }
 import ./chart { Track }
 import ./clearance { Cleared }
-import ./day { Day, Time, clock }
+import ./day { Day, PartyId, Time, clock }
 import ./look { run }
 import ./planes { Plane }
+import ./score { Outcome }
 import ./timetable { Flight }
 
 // The real time that each of the day's minutes takes.
@@ -75,35 +76,38 @@ fn position(flown: Cleared, plane: Plane, now: Time) -> Track {
 
 // Every call of the day, in order.
 fn radio(flown: Cleared) -> List<Call> {
-  flown.timetable.flights()
-    .flat_map(flight => calls(flown.day, flight))
+  flights = flown.timetable.flights()
+  outcomes = List.filled_by(flown.day.parties.size, id => score.outcome(flown.day, flights, id))
+  flights
+    .flat_map(flight => [takeoff(flown.day, flight), landing(flown.day, flight, outcomes)])
     .sorted_by(call => call.time)
 }
 
-fn calls(today: Day, flight: Flight) -> List<Call> {
-  name = flight.plane.title
-  riders = flight.riders.map(id => today.parties[id])
-  load = if riders.is_empty() {
-    "empty"
-  } else {
-    "with {riders.map(party => party.name).join(", ")}"
-  }
+fn names(today: Day, ids: [PartyId]) -> Text { ids.map(id => today.parties[id].name).join(", ") }
 
-  home = riders.filter(party => party.home == flight.to).map(party => party.name)
-  landing = if home.is_empty() {
+fn takeoff(today: Day, flight: Flight) -> Call {
+  load = if flight.riders.is_empty() { "empty" } else { "with {names(today, flight.riders)}" }
+  Call {
+    time: flight.leaves,
+    line: run("{flight.plane.title} leaves {flight.from.title} {load}.", look.livery(flight.plane)),
+  }
+}
+
+// The score decides who is home, since a party may be late, or be carried on again.
+fn landing(today: Day, flight: Flight, outcomes: [Outcome]) -> Call {
+  (name, island) = (flight.plane.title, flight.to.title)
+  home = flight.riders.filter(id => outcomes[id] == :home(flight.lands))
+  late = flight.riders.filter(id => outcomes[id] == :home_after_dark(flight.lands))
+  line = if not home.is_empty() {
+    run("{name} brings {names(today, home)} home to {island}.", look.good)
+  } else if not late.is_empty() {
+    run("{name} brings {names(today, late)} home to {island} after dark.", look.bad)
+  } else {
     run(
-      "{name} lands at {flight.to.title}, with {flight.fuel - flight.burn()} kg of fuel.",
+      "{name} lands at {island}, with {flight.fuel - flight.burn()} kg of fuel.",
       look.livery(flight.plane),
     )
-  } else {
-    run("{name} brings {home.join(", ")} home to {flight.to.title}.", look.good)
   }
 
-  [
-    Call {
-      time: flight.leaves,
-      line: run("{name} leaves {flight.from.title} {load}.", look.livery(flight.plane)),
-    },
-    Call { time: flight.lands, line: landing },
-  ]
+  Call { time: flight.lands, line }
 }

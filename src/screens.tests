@@ -215,3 +215,51 @@ test "the results give each party's fate, and points that add up to the score" {
 
   expect seen == Set.of(["home at", "home af", "strande", "still a"])
 }
+
+fn names(today: Day, ids: [Size]) -> Text { ids.map(id => today.parties[id].name).join(", ") }
+
+// What the radio says as a flight leaves and as it lands, and when.
+fn calls(today: Day, flown: Flown, entry: Entry) -> List<(Int, Text)> {
+  flight = entry.flight
+  (plane, island) = (flight.plane.title, flight.to.title)
+  load = if flight.riders.is_empty() { "empty" } else { "with {names(today, flight.riders)}" }
+  home = flight.riders.filter(
+    id => today.parties[id].home == flight.to and flown.travelers[id].since == flight.lands + 1
+  )
+  landing = if home.is_empty() {
+    "{plane} lands at {island}, with {entry.fuel_left} kg of fuel."
+  } else if flight.lands < today.sunset {
+    "{plane} brings {names(today, home)} home to {island}."
+  } else {
+    "{plane} brings {names(today, home)} home to {island} after dark."
+  }
+
+  [(flight.leaves, "{plane} leaves {flight.from.title} {load}."), (flight.lands, landing)]
+}
+
+test "the radio calls each takeoff and landing on time, and brings home those who stay there" {
+  set_time_limit(120s)
+  var rng = random.new(5), late = 0
+  for _ in 0..250 {
+    var game = drawn_game(edit rng)
+    (flown, today) = (game.model(), copy game.app.desk.day())
+    if not flown.keeps_the_rules() { continue }
+
+    expected = flown.log.flat_map(entry => calls(today, flown, entry)).sorted_by(call => call.0)
+    game.session.resize((columns, 24))
+    _ = game.press("\r")
+    while game.app.phase is :flying(_, now) {
+      if expected.any(call => call.0 == now) {
+        so_far = expected.filter(call => call.0 <= now).map(call => "{clock(call.0)}  {call.1}")
+        shown = game.press("").lines()[18..23].map(line => "{line.trim()}")
+        expect shown.filter(line => not line.is_empty()) == so_far.last_items(5)
+      }
+
+      game.app.pass_a_minute()
+    }
+
+    late += expected.count(call => call.1.ends_with("after dark."))
+  }
+
+  expect late > 0
+}

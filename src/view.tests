@@ -143,6 +143,18 @@ test "the day plays out on the radio, and ends with the score" {
   expect game.watch(60).contains("65 of 65 points")
 }
 
+test "the radio says so if a party gets home too late to score" {
+  var game = Game(1)
+  _ = game.press("{right}h++g4++\r")
+  expect game.watch(68).contains("17:53  Tern brings Dr Singh home to Galleon after dark.")
+}
+
+test "the radio doesn't bring a party home if it's carried on" {
+  var game = Game(1)
+  _ = game.press("b1a1\r")
+  expect game.watch(21).contains("17:06  Pelican lands at Bellerive, with 153 kg of fuel.")
+}
+
 test "a plane can fly on between lit airports after the sun has set" {
   var game = Game(1)
   _ = game.press("ga\r")
