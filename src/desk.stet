@@ -19,6 +19,15 @@ pub type Desk {
   draft: Draft = Draft {},
   past: List<Frozen<Draft>> = [],
 }
+  // A day keeps its best score, and earns no more once its answer has been shown.
+  claim every method { (@best else 0) >= (old @best else 0) }
+  claim every method {
+    if old @has_seen_answer { @has_seen_answer and @best == old @best }
+  }
+
+  // Only flying a plan earns points, and only showing the answer gives them up.
+  claim every method except [dispatch] { @best == old @best }
+  claim every method except [show_answer] { @has_seen_answer == old @has_seen_answer }
 
 pub fn Desk.new(take puzzle: Puzzle) -> Desk { Desk { puzzle: Frozen.of(puzzle) } }
 
@@ -127,6 +136,8 @@ pub fn Desk.start_over(edit self) {
 }
 
 pub fn Desk.show_answer(edit self) {
+  claim @has_seen_answer and puzzle.wins(@day(), @plan())
+
   @remember()
   @draft = Draft { plan: @puzzle.answer }
   @has_seen_answer = true
@@ -145,6 +156,14 @@ pub fn Desk.grounded_flights(self) -> List<Flight> {
 
 // Scores the plan, if it can be flown. If not, this selects the first flight that's grounded.
 pub fn Desk.dispatch(edit self) -> Cleared? {
+  claim result == clearance.clear(old @day(), old @plan()) and @plan() == old @plan()
+  claim @best
+    == if result is some(cleared) and not @has_seen_answer {
+      max(old @best else 0, score.points(cleared))
+    } else {
+      old @best
+    }
+
   if clearance.clear(@day(), @plan()) is some(cleared) {
     if not @has_seen_answer { @best = max(@best else 0, score.points(cleared)) }
     return cleared
