@@ -46,6 +46,44 @@ pub spec fn travels_soundly(party: Party, id: PartyId, flights: [Flight]) -> Boo
   }
 }
 
+// What the player is told about a missed flight is true.
+spec fn explains(
+  reason: Miss,
+  flight: Flight,
+  party: Party,
+  id: PartyId,
+  flights: [Flight],
+) -> Bool {
+  match reason {
+    :not_ready(time) => time == party.ready and flight.leaves < time
+    :in_the_air(until) => any other in flights {
+      other != flight
+        and other.carries(id)
+        and other.leaves <= flight.leaves <= other.lands
+        and other.lands == until
+    }
+    :elsewhere(island) => island != flight.from and is_left_at(island, flight, party, id, flights)
+  }
+}
+
+// The party's last flight before this one took it to the island, or it's still waiting there.
+spec fn is_left_at(
+  island: Island,
+  flight: Flight,
+  party: Party,
+  id: PartyId,
+  flights: [Flight],
+) -> Bool {
+  earlier =
+    flights.filter(other => other != flight and other.carries(id) and other.leaves <= flight.leaves)
+  if earlier.size == 0 { return island == party.from }
+  any last in earlier {
+    last.to == island
+      and last.lands < flight.leaves
+      and every other in earlier { other.lands <= last.lands }
+  }
+}
+
 // Of the party's other flights that leave no later than this one, the last to land.
 fn inbound(flight: Flight, id: PartyId, flights: [Flight]) -> Flight? {
   flights
@@ -55,6 +93,8 @@ fn inbound(flight: Flight, id: PartyId, flights: [Flight]) -> Flight? {
 
 // Returns none if the party can board this flight.
 pub fn miss(flight: Flight, party: Party, id: PartyId, flights: [Flight]) -> Miss? {
+  claim if result is some(reason) { explains(reason, flight, party, id, flights) }
+
   if inbound(flight, id, flights) is some(before) {
     if before.lands >= flight.leaves { return :in_the_air(before.lands) }
     if before.to != flight.from { return :elsewhere(before.to) }
