@@ -37,6 +37,11 @@ fn main() {
   wait_for(terminal, edit screen, "▸07:43 E→A")
   terminal.add("{"\x1b[A".repeat(299)}1".bytes)
   wait_for(terminal, edit screen, "1 not there")
+
+  // The built program makes up the same day as the tests do.
+  terminal.add("n".repeat(38).bytes)
+  wait_for(terminal, edit screen, "Day 40: End of term")
+  wait_for(terminal, edit screen, "9 Alleyne   ×1  95 E→G  15:30")
   terminal.add("qy".bytes)
 
   // Read to the end, since it can't end while the terminal's buffer is full.
