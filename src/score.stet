@@ -2,6 +2,7 @@
 import ./clearance { Cleared }
 import ./day { Day, Party, PartyId, Time }
 import ./islands { Island }
+import ./journeys
 import ./timetable { Flight }
 
 pub const points_per_person = 10
@@ -27,6 +28,10 @@ pub fn outcome(day: Day, flights: [Flight], id: PartyId) -> Outcome {
     :never_left => every flight in flights { not flight.riders.has(id) }
   }
 
+  claim if lands_once_at_a_time(id, flights) {
+    (result is :home(_)) == gets_home(day.parties[id], id, flights, day.sunset)
+  }
+
   last = flights.filter(flight => flight.carries(id)).max_by(flight => flight.lands)
     else return :never_left
   if last.to != day.parties[id].home { return :left_at(last.to) }
@@ -41,6 +46,20 @@ spec fn ends_at(island: Island, time: Time, id: PartyId, flights: [Flight]) -> B
     and every flight in flights {
       if flight.riders.has(id) { flight.lands <= time }
     }
+}
+
+spec fn lands_once_at_a_time(id: PartyId, flights: [Flight]) -> Bool {
+  every one in flights {
+    every other in flights {
+      if one.riders.has(id) and other.riders.has(id) and one.lands == other.lands { one == other }
+    }
+  }
+}
+
+proof fn has_one_last_flight(id: PartyId, flights: [Flight]) {
+  require journeys.is_never_split(id, flights)
+  require every flight in flights { flight.leaves < flight.lands }
+  claim lands_once_at_a_time(id, flights)
 }
 
 // A flight lands the party at its home before sunset, and no later one takes it away again.
@@ -65,7 +84,12 @@ fn points_for(cleared: Cleared, id: PartyId) -> Int {
   require id < cleared.day.parties.size
   claim result == earned(cleared, id)
 
-  is_home = outcome(cleared.day, cleared.timetable.flights(), id) is :home(_)
+  flights = cleared.timetable.flights()
+
+  // A party that's never split has just one last flight. The proof is slow without this step.
+  proof has_one_last_flight(id, flights)
+
+  is_home = outcome(cleared.day, flights, id) is :home(_)
   if is_home { worth(cleared.day.parties[id]) } else { 0 }
 }
 
