@@ -56,6 +56,41 @@ test "u goes back through every change, and a change leaves the other plane alon
   }
 }
 
+// The claims say what each edit does to a route, and this that a key makes it in the right place.
+test "each key edits the selected flight, wherever that is in a route" {
+  set_time_limit(120s)
+  plane = each(Plane.all)
+  var start = Game(40)
+  start.app.show_answer()
+  _ = start.press(if plane == :tern { right } else { left })
+  _ = start.press("ea" + down.repeat(9) + "bcdhg" + up.repeat(20))
+  before = copy start.app.desk.plan().route(plane)
+  for at in 0..before.legs.size {
+    _ = start.press(down)
+    for key in "bx[]+123456789".chars {
+      var game = copy start, expected = copy before
+      _ = game.press("{key}")
+      match key {
+        'b' => expected.insert_stop(at + 1, :bellerive)
+        'x' => expected.remove_stop(at)
+        '[' => if at > 0 { expected.swap_stops(at - 1) }
+        ']' => if at + 1 < before.legs.size { expected.swap_stops(at) }
+        '+' => expected.legs[at].wait += 5
+        else => {
+          id = Int(key) - Int('1')
+          if before.legs[at].riders.has(id) {
+            expected.let_off(at, id)
+          } else {
+            expected.board(at, id, start.app.desk.day().parties[id].home)
+          }
+        }
+      }
+
+      expect game.app.desk.plan().route(plane) == expected
+    }
+  }
+}
+
 type Turn = fly(first_keys: u8) | fly_and_see_answer(first_keys: u8) | next_day | previous_day
 
 // These win the first two days, and their beginnings score less or are grounded.
@@ -100,7 +135,11 @@ test "each day keeps the best score that was flown before its answer was shown" 
     }
 
     expect game.app.number == number and game.app.desk.best == best.get(number)
-    expect game.app.desk.day() == calendar.puzzle_for(number).day
+    set = calendar.puzzle_for(number)
+    expect game.app.desk.day() == set.day
+
+    stars = best.get(number).map(points => model.stars(set.day, points)) else " "
+    expect game.press("").starts_with(" Day {number}: {set.title} {stars}")
   }
 }
 

@@ -3,7 +3,7 @@
 import random { Rng }
 import ./calendar
 import ./clearance
-import ./day { Day }
+import ./day { Day, Party }
 import ./islands { Island }
 import ./plan { Leg, Plan }
 import ./planes { Plane, allowance }
@@ -133,11 +133,19 @@ pub fn fly(today: Day, draft: Plan) -> Flown {
   var points = 0
   for id, party in today.parties {
     if travelers[id].here == party.home and travelers[id].since <= today.sunset {
-      points += max(5, 10 * Int(party.people))
+      points += worth(party)
     }
   }
 
   Flown { log: fleet[0].log + fleet[1].log, travelers, points }
+}
+
+pub fn worth(party: Party) -> Int { max(5, 10 * Int(party.people)) }
+
+// A star each for two, three and four quarters of the day's points.
+pub fn stars(today: Day, points: Int) -> Text {
+  possible = today.parties.sum(party => worth(party))
+  [2, 3, 4].map(quarters => if 4 * points >= quarters * possible { "★" } else { "☆" }).join("")
 }
 
 fn change_at_random(edit rng: Rng, today: Day, edit draft: Plan) {

@@ -2,7 +2,7 @@
 import random { Rng }
 import ./calendar
 import ./day { Day, Party, clock }
-import ./model { Entry, Flown, Traveler }
+import ./model { Entry, Flown, Traveler, worth }
 import ./planes { Plane, allowance }
 import ./player { Game, down, left, right, up }
 
@@ -31,8 +31,6 @@ fn drawn_game(edit rng: Rng) -> Game {
 
 fn Game.model(self) -> Flown { model.fly(@app.desk.day(), @app.desk.plan()) }
 
-fn worth(party: Party) -> Int { max(5, 10 * Int(party.people)) }
-
 // A flight on the board: its row, and the riders that are nested under it.
 data Block { row: Text, riders: Text = "" }
 
@@ -57,6 +55,11 @@ fn read_board(screen: Str) -> List<Block> {
 
 fn Block.is_marked(self) -> Bool { not @row.ends_with("kg free") }
 
+// On this screen, a gauge's ten cells stand for what the runway allows.
+fn gauge_cells(weight: Int, limit: Int) -> Int {
+  (F64(10 * weight) / F64(limit)).round().to_int_clamped(0, 10)
+}
+
 fn check_block(today: Day, block: Block, entry: Entry, flown: Flown) {
   flight = entry.flight
   expect block.row.contains(
@@ -74,6 +77,8 @@ fn check_block(today: Day, block: Block, entry: Entry, flown: Flown) {
 
   limit = allowance(flight.plane, flight.from) else return
   load = flight.fuel + entry.weight
+  expect block.row.count("▒") == gauge_cells(flight.fuel, limit)
+  expect block.row.count("▒") + block.row.count("█") == gauge_cells(load, limit)
   if not block.is_marked() { expect block.row.ends_with(" {limit - load} kg free") }
   if block.row.ends_with("over") { expect block.row.ends_with(" {load - limit} kg over") }
 }
@@ -208,9 +213,8 @@ test "the results give each party's fate, and points that add up to the score" {
     }
 
     possible = today.parties.sum(party => worth(party))
-    stars = [2, 3, 4].map(quarters => if 4 * total >= quarters * possible { "★" } else { "☆" })
     expect total == flown.points
-      and screen.contains("{stars.join("")}  {total} of {possible} points")
+      and screen.contains("{model.stars(today, total)}  {total} of {possible} points")
   }
 
   expect seen == Set.of(["home at", "home af", "strande", "still a"])
