@@ -30,8 +30,10 @@
 - Half of a day's points earn one star, three quarters two, and all of them three. A day keeps its
   best stars, and earns no more once its answer has been shown.
 - Adding, removing or moving a stop keeps riders on between the same islands where it can, and takes
-  them off the legs where it can't.
+  them off the legs where it can't. A party that left the plane between two stops stays aboard when
+  those are swapped. A wait stays with the stop where it's spent.
 - A party whose home isn't later on the route is seated for just the selected flight.
 - A day is the same for everyone, and day 1 follows day 365.
+- A day's answer waits no longer than it has to, and on a made-up day it has a change of plane.
 - The radio brings a party home only on the landing that ends its day there, and says so if that's
   after dark.

@@ -40,25 +40,54 @@ once you've flown it, `s` shows one way. Nothing is saved when you quit.
 
 ## What's proved
 Only a cleared plan can be flown or scored. For any day and any plan that's cleared:
-- The planes fly the stops and riders that you chose.
+- The planes fly the stops and riders that you chose. Each leaves when the day opens, and then 10
+  minutes after each landing, plus any wait. A flight takes 5 minutes, plus the time to cover its
+  distance.
 - No takeoff is over the runway's weight, the seats or the tank.
-- Every takeoff has the fuel to reach the next pump with the reserve, and no fuel comes aboard where
-  none is sold. A plane lands at a pump with just its reserve, so no rider is displaced for nothing.
+- Every takeoff has the fuel to reach the next pump with 30 minutes in reserve, and no fuel comes
+  aboard where none is sold. A plane reaches a pump with just its reserve, so no rider is displaced
+  for nothing.
 - A party is never on two planes at once, and all of its weight and seats count on each flight.
 - A party boards only at its own island once it's ready, or where its last flight landed before this
   one leaves.
 - No plane takes off from or lands on an unlit strip from sunset on.
 - The points are those of the parties whose last flight lands at home before sunset, once each.
+  Those are exactly the parties that get a ✓.
+- Half of the points earn one star and three quarters two, and three mean that everyone got home.
 
 The flights' rules are checked each time that a plan is cleared, and the proof is that this check
-passes exactly the plans that keep them. The proofs take the tables of islands and planes as given,
-along with the flying times, burns and reserves that are worked out from them.
+passes exactly the plans that keep them.
+
+For any plan at all:
+- The fault that's found with a flight is true of it, down to the kilograms over.
+- A flight's free weight is what its runway allows, less its fuel and riders. Its fuel for later is
+  just what the later flights burn on the way to a pump.
+- A party gets a ✓ only if it gets home before sunset on flights that have no fault.
+- When a stop is added or moved, each party gets on and off at the same stops, unless it got on at
+  one of two swapped stops and off at the other. When a stop is removed, just those who were passing
+  through it ride on, and the other legs are unchanged.
+- Seating a party takes it as far as its home, or for one flight if its home isn't ahead. Letting it
+  off ends that ride. Neither changes a stop, a wait or anyone else's seat.
+- A day's best score is raised only by flying a cleared plan, never drops, and stays as it is once
+  the answer has been shown.
+
+The proofs take the tables of islands and planes as given. They're about the values that the game
+works out, and stop short of reading keys and drawing screens. They don't rule out a panic.
 
 ## What's only tested or checked
 - **That every day can be won** is checked when the day is opened. Tests also win all 365 from the
   keyboard.
-- **Flying times, fuel burns, turnarounds and waits** are compared with a separate model that flies
-  thousands of plans a minute at a time.
-- **Editing a route, undo, stars and everything on the screen** are only tested.
+- **The tables** are written out a second time in tests, with every flying time.
+- **That a day is the same for everyone** is tested by a digest of all 365. So a change to the
+  tables or the generator that alters any day fails a test.
+- **The answers** are all tested to wait no longer than they have to, and each made-up one to have
+  a change of plane. Whether a day can be won without one isn't checked.
+- **The screens** are read for hundreds of drawn plans, and compared with a separate model that
+  flies a day a minute at a time. That covers the board, the load and fuel lines, the travelers'
+  marks, the radio and the results. The chart, the airfields, the help and the wording of faults
+  have only examples. The model also checks the times, fuel and points of thousands of plans.
+- **Keys, undo, where a wait goes when its stop moves, and keeping each day's stars** as the days
+  turn are tested, mostly with drawn keys and routes.
 
-The rules are in src/fuel.stet, timetable.stet, journeys.stet, clearance.stet and score.stet.
+The rules are in src/fuel.stet, timetable.stet, journeys.stet, clearance.stet, score.stet and
+plan.stet, and the model is in src/model.tests.
