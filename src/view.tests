@@ -222,6 +222,12 @@ test "q asks first if there's a plan to lose, on this day or another" {
   expect game.session.has_quit()
 }
 
+test "q asks first if there are stars to lose, though every change was undone" {
+  var game = Game(1)
+  expect game.press("{first_rounds}\r\r\r{"u".repeat(8)}").contains("First rounds ★★★")
+  expect game.press("{each("", "n")}q").contains("Quit?") and not game.session.has_quit()
+}
+
 // Enters one plane's route as a player would: its stops, and then each flight's wait and riders.
 fn Game.enter(edit self, route: Route) {
   for leg in route.legs { _ = @press("{leg.to.letter()}") }
