@@ -143,6 +143,35 @@ test "each day keeps the best score that was flown before its answer was shown" 
   }
 }
 
+type Play = win | add_a_stop | see_answer | undo_all | clear_board | next_day | previous_day
+
+// This tries every four plays in a row. What she has to lose is read off each day's screen.
+test "q never quits without asking while any day shows a flight or a star" {
+  set_time_limit(120s)
+  plays = List.filled_by(4, _ => each(Play.all))
+  var game = Game(1), shows_work = Map<Int, Bool>()
+  for done, play in plays {
+    _ = game.press(match play {
+      :win => "r{left}{winning_keys[(game.app.number + 1) % 2].join("")}\r\r"
+      :add_a_stop => "e"
+      :see_answer => "r\r\rs"
+      :undo_all => "u".repeat(game.app.desk.past.size)
+      :clear_board => "r"
+      :next_day => "n"
+      :previous_day => "p"
+    })
+
+    top = game.press(if game.app.phase is :results(_) { "\r" } else { "" }).lines().first_items(4)
+    shows_work[game.app.number] = top.any(line => line.contains("★") or line.contains("▒"))
+
+    var leaving = copy game
+    asks = leaving.press("q").contains("Quit?")
+    expect leaving.session.has_quit() != asks
+    if shows_work.any((_, shown) => shown) { expect asks }
+    if plays[..done + 1].all(each => each is :next_day | :previous_day) { expect not asks }
+  }
+}
+
 test "the arrows go from plane to plane, and each keeps its own selection" {
   var game = Game(1)
   expect game.press("ba{up}{right}h").contains("▸16:45 G→H")
