@@ -33,6 +33,7 @@
   them off the legs where it can't. A party that left the plane between two stops stays aboard when
   those are swapped. A wait stays with the stop where it's spent.
 - A party whose home isn't later on the route is seated for just the selected flight.
+- q asks first if any day has a change to undo, or has scored. Ctrl-C doesn't ask.
 - A day is the same for everyone, and day 1 follows day 365.
 - A day's answer waits no longer than it has to, and on a made-up day it has a change of plane.
 - The radio brings a party home only on the landing that ends its day there, and says so if that's

@@ -37,7 +37,8 @@ pub fn Desk.plan(self) -> read Plan { @draft.plan }
 
 pub fn Desk.plane(self) -> Plane { @draft.plane }
 
-pub fn Desk.has_work(self) -> Bool { not @past.is_empty() }
+// Undoing every change empties the board, but the day keeps its score.
+pub fn Desk.has_work(self) -> Bool { not @past.is_empty() or (@best else 0) > 0 }
 
 pub fn Desk.timetable(self) -> Timetable { Timetable(@day(), @plan()) }
 
