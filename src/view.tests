@@ -22,6 +22,13 @@ test "stops can be moved and removed" {
   expect screen_after(2, "x[]{up}{down}") == screen_after(2, "")
 }
 
+test "a flight keeps its riders when a second stop at the same island is taken out of its way" {
+  // Removing Esperance leaves a flight from Anselm to Anselm, before Baptiste's to Bellerive.
+  keys = "eab1{up}{up}x{down}"
+  expect screen_after(1, keys).contains("already at Anselm. Press x to remove this stop.")
+  expect screen_after(1, keys + each("x", "]")).contains("250 A→B         ✓ 17:06")
+}
+
 test "a flight that breaks a rule is marked" {
   expect screen_after(1, "f").contains("no runway")
   expect screen_after(1, "bcb").contains("after dark")
