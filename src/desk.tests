@@ -91,6 +91,46 @@ test "each key edits the selected flight, wherever that is in a route" {
   }
 }
 
+fn Desk.flights_from(self, from: Island, to: Island) -> List<Flight> {
+  @timetable().flown_by(@plane()).filter(flight => flight.from == from and flight.to == to)
+}
+
+// Three islands make a route come back to each in every way. Party 1 lives on none of them, so it's
+// seated for one flight.
+test "no edit of the stops unseats a party whose flight is still made" {
+  set_time_limit(120s)
+  islands: List<Island> = [:anselm, :esperance, :galleon]
+  var desk = Desk(calendar.puzzle_for(1))
+  desk.select_plane(each(Plane.all))
+  for _ in 0..each(1..=4) { desk.add_stop(each(islands)) }
+  for seat in 1..=desk.leg_count() {
+    desk.select(desk.plane(), seat)
+    Flight { from, to, .. } = desk.selected_flight() else panic("a flight is selected")
+    if from == to { continue }
+
+    for stop in 0..=desk.leg_count() {
+      for key in "aegx[]".chars {
+        var edited = copy desk
+        edited.toggle_party(0)
+        edited.select(desk.plane(), stop)
+        match key {
+          'a' => edited.add_stop(:anselm)
+          'e' => edited.add_stop(:esperance)
+          'g' => edited.add_stop(:galleon)
+          'x' => edited.remove_stop()
+          '[' => edited.move_stop_earlier()
+          else => edited.move_stop_later()
+        }
+
+        still_made = edited.flights_from(from, to)
+        if still_made.size >= desk.flights_from(from, to).size {
+          expect still_made.any(flight => flight.carries(0))
+        }
+      }
+    }
+  }
+}
+
 type Turn = fly(first_keys: u8) | fly_and_see_answer(first_keys: u8) | next_day | previous_day
 
 // These win the first two days, and their beginnings score less or are grounded.
