@@ -29,9 +29,10 @@
 - A party that's left partway, or carried on past its home, scores nothing and costs nothing.
 - Half of a day's points earn one star, three quarters two, and all of them three. A day keeps its
   best stars, and earns no more once its answer has been shown.
-- Adding, removing or moving a stop keeps riders on between the same islands where it can, and takes
-  them off the legs where it can't. A party that left the plane between two stops stays aboard when
-  those are swapped. A wait stays with the stop where it's spent.
+- Adding, removing or moving a stop keeps riders on between the same stops where it can, and takes
+  them off the legs where it can't. Of two stops in a row on one island, either will do. A party
+  that left the plane between two stops stays aboard when those are swapped.
+- A wait stays with the stop where it's spent, and is dropped if that's removed or becomes the last.
 - A party whose home isn't later on the route is seated for just the selected flight.
 - q asks first if any day has a change to undo, or has scored. Ctrl-C doesn't ask.
 - A day is the same for everyone, and day 1 follows day 365.

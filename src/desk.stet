@@ -51,8 +51,10 @@ pub fn Desk.selected_flight(self) -> Flight? {
   @timetable().flown_by(@plane())[try @selected_leg()]
 }
 
+fn Desk.base(self) -> Island { @day().base(@plane()) }
+
 // The island that a new stop would be flown from.
-pub fn Desk.selected_island(self) -> Island { @selected_flight()?.to else @day().base(@plane()) }
+pub fn Desk.selected_island(self) -> Island { @selected_flight()?.to else @base() }
 
 fn Desk.leg_count(self) -> Size { @plan().route(@plane()).legs.size }
 
@@ -84,7 +86,7 @@ pub fn Desk.add_stop(edit self, island: Island) {
 pub fn Desk.remove_stop(edit self) {
   at = @selected_leg() else return
   @remember()
-  @draft.plan.route(@plane()).remove_stop(at)
+  @draft.plan.route(@plane()).remove_stop(@base(), at)
   @select_earlier()
 }
 
@@ -92,7 +94,7 @@ pub fn Desk.move_stop_earlier(edit self) {
   at = @selected_leg() else return
   if at == 0 { return }
   @remember()
-  @draft.plan.route(@plane()).swap_stops(at - 1)
+  @draft.plan.route(@plane()).swap_stops(@base(), at - 1)
   @select_earlier()
 }
 
@@ -100,7 +102,7 @@ pub fn Desk.move_stop_later(edit self) {
   at = @selected_leg() else return
   if at + 1 == @leg_count() { return }
   @remember()
-  @draft.plan.route(@plane()).swap_stops(at)
+  @draft.plan.route(@plane()).swap_stops(@base(), at)
   @select_later()
 }
 

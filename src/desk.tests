@@ -64,6 +64,7 @@ test "each key edits the selected flight, wherever that is in a route" {
   start.app.show_answer()
   _ = start.press(if plane == :tern { right } else { left })
   _ = start.press("ea" + down.repeat(9) + "bcdhg" + up.repeat(20))
+  base = start.app.desk.day().base(plane)
   before = copy start.app.desk.plan().route(plane)
   for at in 0..before.legs.size {
     _ = start.press(down)
@@ -72,9 +73,9 @@ test "each key edits the selected flight, wherever that is in a route" {
       _ = game.press("{key}")
       match key {
         'b' => expected.insert_stop(at + 1, :bellerive)
-        'x' => expected.remove_stop(at)
-        '[' => if at > 0 { expected.swap_stops(at - 1) }
-        ']' => if at + 1 < before.legs.size { expected.swap_stops(at) }
+        'x' => expected.remove_stop(base, at)
+        '[' => if at > 0 { expected.swap_stops(base, at - 1) }
+        ']' => if at + 1 < before.legs.size { expected.swap_stops(base, at) }
         '+' => expected.legs[at].wait += 5
         else => {
           id = Int(key) - Int('1')

@@ -16,7 +16,8 @@ test "each lesson is won by its answer, and not by staying on the ground" {
 test "in the fuel lesson, the other order of stops is overweight" {
   lesson = fuel_for_later()
   var draft = copy lesson.answer
-  draft.route(each(Plane.all)).swap_stops(0)
+  plane = each(Plane.all)
+  draft.route(plane).swap_stops(lesson.day.base(plane), 0)
   expect faults(lesson.day, draft)[0] is :overweight(_)
 }
 

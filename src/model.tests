@@ -149,7 +149,8 @@ pub fn stars(today: Day, points: Int) -> Text {
 }
 
 fn change_at_random(edit rng: Rng, today: Day, edit draft: Plan) {
-  edit route = draft.route(Plane.all[rng.below(2)])
+  plane = Plane.all[rng.below(2)]
+  edit route = draft.route(plane)
   if route.legs.size < 2 or rng.chance(0.2) {
     return route.insert_stop(rng.below(route.legs.size + 1), Island.all[rng.below(8)])
   }
@@ -157,8 +158,8 @@ fn change_at_random(edit rng: Rng, today: Day, edit draft: Plan) {
   at = rng.below(route.legs.size)
   id = rng.below(today.parties.size)
   match rng.below(5) {
-    0 => route.remove_stop(at)
-    1 => route.swap_stops(rng.below(route.legs.size - 1))
+    0 => route.remove_stop(today.base(plane), at)
+    1 => route.swap_stops(today.base(plane), rng.below(route.legs.size - 1))
     2 => route.board(at, id, today.parties[id].home)
     3 => route.let_off(at, id)
     else => route.legs[at].wait = rng.below(30)

@@ -47,8 +47,8 @@ pub fn Route.insert_stop(edit self, at: Size, island: Island) {
 }
 
 // Takes out the stop where `legs[at]` lands. Those who were passing through it stay aboard, and
-// those who got on or off there lose that leg.
-pub fn Route.remove_stop(edit self, at: Size) {
+// those who got on or off there lose that leg, unless the stop beside it is on the same island.
+pub fn Route.remove_stop(edit self, base: Island, at: Size) {
   require at < @legs.size
   claim @legs.size == (old @legs).size - 1
   claim every i, leg in @legs {
@@ -62,36 +62,57 @@ pub fn Route.remove_stop(edit self, at: Size) {
   }
 
   claim every id: PartyId {
-    is_aboard(@legs, id, at) == (is_aboard(old @legs, id, at) and is_aboard(old @legs, id, at + 1))
+    is_aboard(@legs, id, at)
+      == if goes_nowhere(base, old @legs, at) {
+        is_aboard(old @legs, id, at + 1)
+      } else if goes_nowhere(base, old @legs, at + 1) {
+        is_aboard(old @legs, id, at)
+      } else {
+        is_aboard(old @legs, id, at) and is_aboard(old @legs, id, at + 1)
+      }
   }
 
+  from = @stops(base)[at]
   removed = @legs.remove(at)
   if edit @legs.get(at) is some(onward) {
-    onward.riders.retain(id => removed.riders.has(id))
     onward.wait = removed.wait
+    if removed.to == from { return }  // The onward flight is the same as before.
+    if removed.to == onward.to {
+      onward.riders = removed.riders
+    } else {
+      onward.riders.retain(id => removed.riders.has(id))
+    }
   }
 }
 
 // Swaps the stops where `legs[at]` and the next leg land. Riders still get on and off at the same
-// islands, apart from those who rode only from the one to the other.
-pub fn Route.swap_stops(edit self, at: Size) {
+// islands, apart from those who rode only from the one to the other, if that flight is gone.
+pub fn Route.swap_stops(edit self, base: Island, at: Size) {
   require at + 1 < @legs.size
   claim @legs.size == (old @legs).size
   claim every i, leg in old @legs { @legs[swapped(i, at)].to == leg.to }
 
   // Each party gets on and off at the same stops, wherever those now come. One that got on at one
-  // of the two and off at the other can't, and now does neither.
+  // of the two and off at the other can't, and now does neither. But if the leg before or after now
+  // flies between those islands, whoever rode only from the one to the other takes that.
   claim every id: PartyId {
-    every stop in 0..=@legs.size {
-      move_at(@legs, id, swapped(stop, at + 1))
-        == if at < stop <= at + 2 and needs_this_order(old @legs, id, at + 1) {
-          :stays
-        } else {
-          move_at(old @legs, id, stop)
-        }
+    if rides_only(old @legs, id, at + 1) and stand_in(base, old @legs, at + 1) is some(same) {
+      every i in 0..@legs.size {
+        is_aboard(@legs, id, i) == (i == same or (i != at + 1 and is_aboard(old @legs, id, i)))
+      }
+    } else {
+      every stop in 0..=@legs.size {
+        move_at(@legs, id, swapped(stop, at + 1))
+          == if at < stop <= at + 2 and needs_this_order(old @legs, id, at + 1) {
+            :stays
+          } else {
+            move_at(old @legs, id, stop)
+          }
+      }
     }
   }
 
+  (from, first) = (@stops(base)[at], @legs[at].to)
   arriving = copy @legs[at].riders
   between = copy @legs[at + 1]
   onward = if @legs.get(at + 2) is some(leg) { copy leg } else { Leg { to: between.to } }
@@ -110,9 +131,17 @@ pub fn Route.swap_stops(edit self, at: Size) {
   }
 
   // A wait belongs to the island where it's spent.
-  @legs[at + 1] = Leg { to: @legs[at].to, riders, wait: onward.wait }
+  @legs[at + 1] = Leg { to: first, riders, wait: onward.wait }
   @legs[at].to = between.to
   if edit @legs.get(at + 2) is some(leg) { leg.wait = between.wait }
+
+  // If either stop repeated the one beside it, the flight between them is still made.
+  unseated = between.riders.filter(id => not arriving.has(id) and not onward.riders.has(id))
+  if from == first {
+    @legs[at].riders.extend(unseated)
+  } else if edit @legs.get(at + 2) is some(leg) and leg.to == between.to {
+    leg.riders.extend(unseated)
+  }
 }
 
 // Seats a party on `legs[at]`, and keeps it aboard as far as its home if the route goes there.
@@ -158,6 +187,22 @@ spec fn is_aboard(legs: [Leg], id: PartyId, i: Int) -> Bool {
 spec fn move_at(legs: [Leg], id: PartyId, stop: Int) -> Move {
   if is_aboard(legs, id, stop - 1) == is_aboard(legs, id, stop) { return :stays }
   if is_aboard(legs, id, stop) { :gets_on } else { :gets_off }
+}
+
+// The party gets on for this leg, and off at its end.
+spec fn rides_only(legs: [Leg], id: PartyId, i: Int) -> Bool {
+  move_at(legs, id, i) == :gets_on and move_at(legs, id, i + 1) == :gets_off
+}
+
+// The leg lands on the island that it leaves.
+spec fn goes_nowhere(base: Island, legs: [Leg], i: Int) -> Bool {
+  0 <= i < legs.size and legs[i].to == if i == 0 { base } else { legs[i - 1].to }
+}
+
+// The leg beside this one that flies between the same islands, once this one's stops are swapped.
+spec fn stand_in(base: Island, legs: [Leg], i: Size) -> Int? {
+  if goes_nowhere(base, legs, i - 1) { return i - 1 }
+  if goes_nowhere(base, legs, i + 1) { i + 1 } else { none }
 }
 
 // Where a position goes when `first` and the next one trade places.

@@ -10,17 +10,17 @@ test "riders stay aboard through a stop that's added on their way" {
 
 test "removing a stop keeps only those who were passing through" {
   var trip = route([leg(:esperance, [0, 1]), leg(:galleon, [0, 2], wait: 5)])
-  trip.remove_stop(0)
+  trip.remove_stop(:anselm, 0)
   expect trip == route([leg(:galleon, [0])])
-  trip.remove_stop(0)
+  trip.remove_stop(:anselm, 0)
   expect trip.legs.is_empty()
 }
 
-test "removing a stop undoes adding it" (trip: Route, place: u8, island: Island) {
+test "removing a stop undoes adding it" (trip: Route, base: Island, place: u8, island: Island) {
   var changed = copy trip
   at = Int(place) % (trip.legs.size + 1)
   changed.insert_stop(at, island)
-  changed.remove_stop(at)
+  changed.remove_stop(base, at)
   expect changed == trip
 }
 
@@ -32,7 +32,7 @@ test "swapping two stops keeps where riders get on and off" {
     leg(:diamant, [1, 2, 3, 4], wait: 5),
     leg(:galleon, [2, 4, 5], wait: 10),
   ])
-  trip.swap_stops(0)
+  trip.swap_stops(:anselm, 0)
   expect trip == route([
     leg(:diamant, [0, 1, 2]),
     leg(:bellerive, [0, 2, 5], wait: 10),
@@ -42,7 +42,7 @@ test "swapping two stops keeps where riders get on and off" {
 
 test "the last two stops can be swapped" {
   var trip = route([leg(:bellerive, [0, 1]), leg(:diamant, [1])])
-  trip.swap_stops(0)
+  trip.swap_stops(:anselm, 0)
   expect trip == route([leg(:diamant, [0, 1]), leg(:bellerive, [0])])
 }
 
@@ -85,13 +85,34 @@ fn Tour.route(self) -> Route {
   }))
 }
 
-// Whoever used the stop keeps what they can of their ride.
+// The name of the stop at `beside`, if it's on the same island as the one at `place`.
+fn Tour.twin(self, place: Size, beside: Int) -> Int? {
+  other = try @stops.get(beside)
+  if other.island == @stops[place].island { other.name } else { none }
+}
+
+// Whoever used the stop uses its twin, or else keeps what they can of their ride.
 fn Tour.remove(edit self, place: Size) {
+  twin = @twin(place, place - 1) else @twin(place, place + 1)
   gone = @stops.remove(place)
   for id in @tickets.keys() {
-    if @tickets[id].off == gone.name { @tickets[id].off = @stops[place - 1].name }
-    if @tickets[id].on == gone.name { @tickets[id].on = @stops[place].name }
+    if @tickets[id].off == gone.name { @tickets[id].off = twin else @stops[place - 1].name }
+    if @tickets[id].on == gone.name { @tickets[id].on = twin else @stops[place].name }
   }
+}
+
+// A ticket from the one stop to the other would go backward, so it uses a twin if there is one.
+fn Tour.swap(edit self, place: Size) {
+  for id in @tickets.keys() {
+    if @tickets[id] != Ticket { on: @stops[place].name, off: @stops[place + 1].name } { continue }
+    if @twin(place, place - 1) is some(name) {
+      @tickets[id].on = name
+    } else if @twin(place + 1, place + 2) is some(name) {
+      @tickets[id].off = name
+    }
+  }
+
+  @stops.swap(place, place + 1)
 }
 
 // Drops the tickets that go nowhere or backward, and any wait after the last landing.
@@ -120,6 +141,7 @@ type Edit = add(Island) | remove | swap
 test "riders and waits follow their stops through any edits" (seed: u32, edits: List<Edit>) {
   var rng = random.new(seed)
   var tour = draw_tour(edit rng), trip = tour.route()
+  base = tour.stops[0].island
   for step, change in edits {
     match change {
       :add(island) => {
@@ -129,13 +151,13 @@ test "riders and waits follow their stops through any edits" (seed: u32, edits: 
       }
       :remove => if trip.legs.size > 0 {
         at = rng.below(trip.legs.size)
-        trip.remove_stop(at)
+        trip.remove_stop(base, at)
         tour.remove(at + 1)
       }
       :swap => if trip.legs.size > 1 {
         at = rng.below(trip.legs.size - 1)
-        trip.swap_stops(at)
-        tour.stops.swap(at + 1, at + 2)
+        trip.swap_stops(base, at)
+        tour.swap(at + 1)
       }
     }
 
@@ -146,6 +168,6 @@ test "riders and waits follow their stops through any edits" (seed: u32, edits: 
 
 test "a party that left the plane between two stops stays aboard when they're swapped" {
   var trip = route([leg(:bellerive, [0]), leg(:diamant), leg(:galleon, [0])])
-  trip.swap_stops(0)
+  trip.swap_stops(:anselm, 0)
   expect trip == route([leg(:diamant, [0]), leg(:bellerive, [0]), leg(:galleon, [0])])
 }
