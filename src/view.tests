@@ -107,6 +107,15 @@ test "each fault is explained" {
   expect screen_after(number, keys).contains(explanation)
 }
 
+test "she isn't told to wait for a flight that the party can't be on" {
+  // Each party starts at Anselm, and is also seated by mistake on Tern's flight from Galleon.
+  (number, keys, explanation) = each(
+    (1, "b1{right}a1\r", "Baptiste will be on another flight until 17:14."),
+    (3, "g4{right}a4+\r", "Steel band won't be ready until 17:10. Press + to wait."),
+  )
+  expect screen_after(number, keys).contains(explanation)
+}
+
 test "Tab swaps the chart and the airfields, and a wide terminal has both" {
   expect screen_after(1, "").contains("◆Galleon") and not screen_after(1, "").contains("lifts kg")
   expect not screen_after(1, "\t").contains("◆Galleon")
