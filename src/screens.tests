@@ -1,8 +1,9 @@
 // These tests read the screens for drawn plans, and compare what they show with the model's day.
 import random { Rng }
 import ./calendar
-import ./day { Day, Party, clock }
+import ./day { Day, Party, PartyId, clock }
 import ./model { Entry, Flown, Traveler, worth }
+import ./plan { Plan }
 import ./planes { Plane, allowance }
 import ./player { Game, down, left, right, up }
 
@@ -146,6 +147,50 @@ test "the status lines add up the selected flight's load and fuel" {
       check_status(game.press(side + down), entry, blocks[i].is_marked())
     }
   }
+}
+
+// Whether the model gets the party onto this leg, and onto each of its flights before that.
+fn really_boards(today: Day, take draft: Plan, plane: Plane, at: Size, id: PartyId) -> Bool {
+  flights = model.fly(today, draft).log.map(entry => entry.flight)
+  leaves = flights.filter(flight => flight.plane == plane)[at].leaves
+  for each_plane in Plane.all {
+    for i, flight in flights.filter(flight => flight.plane == each_plane) {
+      if flight.leaves > leaves { draft.route(each_plane).legs[i].riders.clear() }
+    }
+  }
+
+  not model.fly(today, draft).travelers[id].has_missed
+}
+
+// One party is seated at random, on routes among four islands so that they often meet.
+test "waiting for the other plane, when she's told to, gets the party aboard" {
+  set_time_limit(120s)
+  var rng = random.new(6), advised = 0
+  for _ in 0..1500 {
+    var game = Game(3), keys = ""
+    id = rng.below(4)
+    for side in [left, right] {
+      keys.add(side)
+      for _ in 0..rng.between(1, 3) {
+        keys.add("{"aceg"[rng.below(4)..][..1]}" + "+".repeat(rng.below(3)))
+        if rng.chance(0.6) { keys.add("{id + 1}") }
+      }
+    }
+
+    side = if rng.chance(0.5) { left } else { right }
+    screen = game.press(keys + side + up.repeat(rng.below(2)))
+    (_, some(advice)) = screen.cut_text(" won't land at ") else continue
+    (_, some(time)) = advice.cut_text(" until ") else panic("it says until when")
+    while game.app.desk.selected_flight() is some(held) and clock(held.leaves) <= time[..5] {
+      _ = game.press("+")
+    }
+
+    desk = game.app.desk
+    expect really_boards(desk.day(), desk.plan(), desk.plane(), desk.selected(desk.plane()) - 1, id)
+    advised += 1
+  }
+
+  expect advised > 20
 }
 
 // The mark beside a party whose flights can all be flown, and then its line in the results.
