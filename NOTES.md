@@ -23,6 +23,7 @@
 - Both planes start at a pump when the day opens. The reserve is 30 minutes of flying.
 - A plane spends 10 minutes at each stop, fueling included, and only waits longer if it's told to.
 - A party can change planes in one minute, but not in none. Some aren't ready when the day opens.
+- The game advises waiting for the other plane only if the party can really come on it.
 - A parcel is a party that needs no seat. Each plane has one runway that it can't use.
 - A strip is closed in the minute of sunset itself, and getting home in that minute is too late.
   Lit airports never close.

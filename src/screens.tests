@@ -2,10 +2,13 @@
 import random { Rng }
 import ./calendar
 import ./day { Day, Party, PartyId, clock }
+import ./desk { Desk }
+import ./islands { Island }
 import ./model { Entry, Flown, Traveler, worth }
 import ./plan { Plan }
 import ./planes { Plane, allowance }
 import ./player { Game, down, left, right, up }
+import ./status
 
 // The narrowest screen, so that anything that's cut off shows, and too tall to scroll.
 const columns = 80
@@ -163,34 +166,52 @@ fn really_boards(today: Day, take draft: Plan, plane: Plane, at: Size, id: Party
 }
 
 // One party is seated at random, on routes among four islands so that they often meet.
-test "waiting for the other plane, when she's told to, gets the party aboard" {
-  set_time_limit(120s)
-  var rng = random.new(6), advised = 0
-  for _ in 0..1500 {
-    var game = Game(3), keys = ""
-    id = rng.below(4)
-    for side in [left, right] {
-      keys.add(side)
-      for _ in 0..rng.between(1, 3) {
-        keys.add("{"aceg"[rng.below(4)..][..1]}" + "+".repeat(rng.below(3)))
-        if rng.chance(0.6) { keys.add("{id + 1}") }
-      }
+fn drawn_connection(edit rng: Rng, take desk: Desk, id: PartyId) -> Desk {
+  islands: List<Island> = [:anselm, :conch_cay, :esperance, :galleon]
+  for plane in Plane.all {
+    desk.select_plane(plane)
+    for _ in 0..rng.between(1, 3) {
+      desk.add_stop(islands[rng.below(4)])
+      for _ in 0..rng.below(3) { desk.wait_longer() }
+      if rng.chance(0.6) { desk.toggle_party(id) }
     }
-
-    side = if rng.chance(0.5) { left } else { right }
-    screen = game.press(keys + side + up.repeat(rng.below(2)))
-    (_, some(advice)) = screen.cut_text(" won't land at ") else continue
-    (_, some(time)) = advice.cut_text(" until ") else panic("it says until when")
-    while game.app.desk.selected_flight() is some(held) and clock(held.leaves) <= time[..5] {
-      _ = game.press("+")
-    }
-
-    desk = game.app.desk
-    expect really_boards(desk.day(), desk.plan(), desk.plane(), desk.selected(desk.plane()) - 1, id)
-    advised += 1
   }
 
-  expect advised > 20
+  desk.select_plane(Plane.all[rng.below(2)])
+  if rng.chance(0.5) { desk.select_earlier() }
+  desk
+}
+
+test "she's told to wait for the other plane just when that gets the party aboard" {
+  set_time_limit(120s)
+  empty = Desk(calendar.puzzle_for(3))
+  var rng = random.new(6), helps = 0, is_futile = 0
+  for _ in 0..20_000 {
+    id = rng.below(4)
+    var desk = drawn_connection(edit rng, empty, id)
+    (line, name) = (copy status.lines(desk)[0].text, copy desk.day().parties[id].name)
+    if not line.starts_with(name) { continue }
+
+    flight = desk.selected_flight() else panic("a flight's fault is explained")
+    others = desk.timetable().flown_by(flight.plane.other()).filter(other => other.carries(id))
+    late = others.first_where(
+      other => other.to == flight.from and other.lands >= flight.leaves
+    ) else {
+      expect not line.contains("won't land")
+      continue
+    }
+
+    while desk.selected_flight() is some(held) and held.leaves <= late.lands { desk.wait_longer() }
+    if really_boards(desk.day(), desk.plan(), flight.plane, desk.selected(flight.plane) - 1, id) {
+      expect line.contains("won't land at {flight.from.title} until {clock(late.lands)}. Press +")
+      helps += 1
+    } else {
+      expect not line.contains("won't land")
+      is_futile += 1
+    }
+  }
+
+  expect helps > 100 and is_futile > 100
 }
 
 // The mark beside a party whose flights can all be flown, and then its line in the results.

@@ -1,7 +1,7 @@
 // Two lines that explain the selected flight: its load or its fault, and then its fuel.
 import extra/tui { Run }
 import ./clearance { Fault }
-import ./day { Day, PartyId, clock }
+import ./day { Day, Party, PartyId, clock }
 import ./desk { Desk }
 import ./journeys { Miss }
 import ./look { run }
@@ -58,20 +58,28 @@ fn explain(today: Day, flights: [Flight], flight: Flight, fault: Fault) -> Text 
     :tank_too_small => "The next pump is too far: {plane.title}'s tank holds {plane.tank} kg."
     :too_few_seats => "{clearance.seats_taken(today, flight)} people don't fit in {plane.seats} seats, and a party can't be split."
     :overweight(excess) => "{excess} kg overweight: {weights(today, flight)}."
-    :missed(id, miss) => "{today.parties[id].name} {excuse(id, miss, flights, flight)}"
+    :missed(id, miss) => {
+      party = today.parties[id]
+      "{party.name} {excuse(party, id, miss, flights, flight)}"
+    }
   }
 }
 
-fn excuse(id: PartyId, miss: Miss, flights: [Flight], flight: Flight) -> Text {
-  // If the other plane brings them here too late, that says more than where they are meanwhile.
-  feeder = flights.first_where(other => {
-    other.plane != flight.plane
-      and other.carries(id)
-      and other.to == flight.from
-      and other.lands >= flight.leaves
+// The other plane's flight that brings the party here too late, if waiting for it would help.
+fn late_feeder(party: Party, id: PartyId, flights: [Flight], flight: Flight) -> Flight? {
+  // Holding this flight holds its plane's later ones too.
+  rides = flights.filter(other => {
+    other.carries(id) and (other.plane != flight.plane or other.leaves < flight.leaves)
   })
 
-  if feeder is some(late) {
+  feeder = try rides.first_where(ride => ride.to == flight.from and ride.lands >= flight.leaves)
+  on_the_way = rides.filter(ride => ride.leaves <= feeder.lands)
+  if on_the_way.all(ride => journeys.miss(ride, party, id, rides) is none) { feeder } else { none }
+}
+
+fn excuse(party: Party, id: PartyId, miss: Miss, flights: [Flight], flight: Flight) -> Text {
+  // If the other plane brings them here too late, that says more than where they are meanwhile.
+  if late_feeder(party, id, flights, flight) is some(late) {
     return "won't land at {flight.from.title} until {clock(late.lands)}. Press + to leave after that."
   }
 
