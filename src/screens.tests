@@ -152,6 +152,21 @@ test "the status lines add up the selected flight's load and fuel" {
   }
 }
 
+test "the airfields give the time that a flight would take, and what each runway allows" {
+  (plane, from, to) = (each(Plane.all), each(Island.all), each(Island.all))
+  var game = Game(1)
+  screen = game.press("\t{if plane == :tern { right } else { left }}{from.letter()}")
+  (_, some(rest)) =
+    screen.cut_text("{to.letter().lower_ascii()} {to.title}  ") else panic("every island is listed")
+  row = rest.lines()[0].words().list().join(" ")
+
+  _ = game.press("{to.letter()}")
+  flight = game.model().log[1].flight
+  minutes = if to == from { "" } else { "{flight.lands - flight.leaves} " }
+  services = (if to.sells_fuel { " fuel" } else { "" }) + if to.is_lit { " lit" } else { "" }
+  expect row == (allowance(plane, to).map(limit => "{minutes}{limit}{services}") else "can't land")
+}
+
 // Whether the model gets the party onto this leg, and onto each of its flights before that.
 fn really_boards(today: Day, take draft: Plan, plane: Plane, at: Size, id: PartyId) -> Bool {
   flights = model.fly(today, draft).log.map(entry => entry.flight)
