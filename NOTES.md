@@ -8,6 +8,9 @@
   nearest pump, which the plane must still be able to reach tomorrow with its reserve.
 - **What happens to a plan that breaks a rule?** Here it stays on the board with the faulty flights
   marked, and can't be flown. The game never chooses whom to leave behind.
+- **Should a made-up day need a change of plane?** Here its answer has one, and its advice says to
+  look for one, but at least 283 of the 362 can be won outright without any, among them days 4 and
+  365. Requiring one would replace those days, which are meant to stay the same for everyone.
 
 ## Rules that must always hold
 1. No plane takes off overweight: its fuel, people and parcels fit what that runway allows.
@@ -23,6 +26,8 @@
 - Both planes start at a pump when the day opens. The reserve is 30 minutes of flying.
 - A plane spends 10 minutes at each stop, fueling included, and only waits longer if it's told to.
 - A party can change planes in one minute, but not in none. Some aren't ready when the day opens.
+- Each flight is judged as if its riders made their other flights. So one wrong seat can mark a
+  party's other flights too, and mending it clears them.
 - The game advises waiting for the other plane only if the party can really come on it.
 - A parcel is a party that needs no seat. Each plane has one runway that it can't use.
 - A strip is closed in the minute of sunset itself, and getting home in that minute is too late.

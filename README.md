@@ -59,7 +59,8 @@ The flights' rules are checked each time that a plan is cleared, and the proof i
 passes exactly the plans that keep them.
 
 For any plan at all:
-- The fault that's found with a flight is true of it, down to the kilograms over.
+- The fault that's found with a flight is true of it, down to the kilograms over. Where it says that
+  a party will be, it supposes that they make the other flights that you seated them on.
 - A flight's free weight is what its runway allows, less its fuel and riders. Its fuel for later is
   just what the later flights burn on the way to a pump.
 - A party gets a ✓ only if it gets home before sunset on flights that have no fault.
@@ -82,13 +83,14 @@ works out, and stop short of reading keys and drawing screens. They don't rule o
 - **That a day is the same for everyone** is tested by a digest of all 365. So a change to the
   tables or the generator that alters any day fails a test.
 - **The answers** are all tested to wait no longer than they have to, and each made-up one to have
-  a change of plane. Whether a day can be won without one isn't checked.
+  a change of plane. Most of those days can also be won without one.
 - **The screens** are read for hundreds of drawn plans, and compared with a separate model that
   flies a day a minute at a time. That covers the board, the load and fuel lines, the travelers'
-  marks, the radio and the results. The chart, the airfields, the help and the wording of faults
-  have only examples. The model also checks the times, fuel and points of thousands of plans.
-- **Keys, undo, where a wait goes when its stop moves, and keeping each day's stars** as the days
-  turn are tested, mostly with drawn keys and routes.
+  marks, the radio, the results, the airfields and the advice to wait for the other plane. The
+  chart, the help and the wording of other faults have only examples. The model also checks the
+  times, fuel and points of thousands of plans.
+- **Keys, undo, where a wait goes when its stop moves, keeping each day's stars** as the days turn,
+  **and asking before you quit** are tested, mostly with drawn keys and routes.
 
 The rules are in src/fuel.stet, timetable.stet, journeys.stet, clearance.stet, score.stet and
 plan.stet, and the model is in src/model.tests.
