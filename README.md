@@ -66,8 +66,8 @@ For any plan at all:
 - A party gets a ✓ only if it gets home before sunset on flights that have no fault.
 - When a stop is added or moved, each party gets on and off at the same stops, unless it got on at
   one of two swapped stops and off at the other. When a stop is removed, just those who were passing
-  through it ride on, and the other legs are unchanged. But if that stop repeated the one beside it,
-  a flight that's still made between the same islands keeps its riders.
+  through it ride on, and the other legs are unchanged. In both cases, a party that would lose its
+  seat keeps it if its flight is still made, because two stops in a row were on one island.
 - Seating a party takes it as far as its home, or for one flight if its home isn't ahead. Letting it
   off ends that ride. Neither changes a stop, a wait or anyone else's seat.
 - A day's best score is raised only by flying a cleared plan, never drops, and stays as it is once
