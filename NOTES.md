@@ -1,16 +1,7 @@
 # Notes
 
 ## Open questions
-- **Does someone who lands at a lit airport after sunset score?** The spec scores "who gets home
-  before the unlit airstrips close at sunset", so here they don't. The flight is allowed, and they
-  are shown as home after dark.
-- **What is the "next supply" of a plane that ends its day where no fuel is sold?** Here it's the
-  nearest pump, which the plane must still be able to reach tomorrow with its reserve.
-- **What happens to a plan that breaks a rule?** Here it stays on the board with the faulty flights
-  marked, and can't be flown. The game never chooses whom to leave behind.
-- **Should a made-up day need a change of plane?** Here its answer has one, and its advice says to
-  look for one, but at least 283 of the 362 can be won outright without any, among them days 4 and
-  365. Requiring one would replace those days, which are meant to stay the same for everyone.
+None.
 
 ## Rules that must always hold
 1. No plane takes off overweight: its fuel, people and parcels fit what that runway allows.
@@ -21,8 +12,18 @@
 5. No plane uses an unlit airstrip from sunset on.
 6. I score for everyone who gets home before sunset, once each, and for nobody else.
 7. Every day can be won: there's a plan that gets everyone home.
+8. However the game stops, even partway through a save, I come back to every day's plan and best as
+   they were last saved.
+9. A day's best is always the score of its kept plan, which keeps every rule of flying. No logbook,
+   however altered, crashes the game or gets a faulty plan flown.
+10. Restarting never lowers a best, and never lets a day earn more once its answer was shown.
 
 ## Other rules
+- Someone who lands at a lit airport after sunset is shown as home after dark, and scores nothing.
+- A plane that ends its day where no fuel is sold keeps enough for the nearest pump, and its reserve.
+- A plan that breaks a rule stays on the board with its faulty flights marked, and can't be flown.
+  The game never chooses whom to leave behind.
+- A made-up day needn't require a change of plane, and all 365 days stay as they are.
 - Both planes start at a pump when the day opens. The reserve is 30 minutes of flying.
 - A plane spends 10 minutes at each stop, fueling included, and only waits longer if it's told to.
 - A party can change planes in one minute, but not in none. Some aren't ready when the day opens.
@@ -40,7 +41,16 @@
   that left the plane between two stops stays aboard when those are swapped.
 - A wait stays with the stop where it's spent, and is dropped if that's removed or becomes the last.
 - A party whose home isn't later on the route is seated for just the selected flight.
-- q asks first if any day has a change to undo, or has scored. Ctrl-C doesn't ask.
+- A day's best plan is the first that was flown for its best points, even if those are 0.
+- Each change is saved before it's shown. Opening another day is a change, even by --day, and moving
+  a selection isn't. A new logbook is first written at the first change.
+- Once a save fails, every screen says "Not saved" until one works. Each change tries again, and so
+  does q, which asks first only if that fails too. Ctrl-C doesn't ask.
+- After a restart, or m, the selection is at Pelican's base.
+- A logbook is refused whole if any of it is damaged. That includes a best that its plan doesn't
+  earn, and a rider who isn't traveling that day.
+- A day that was never flown is untouched again once its board is empty.
+- A day can still earn more stars if it has fewer than three, and its answer hasn't been shown.
 - A day is the same for everyone, and day 1 follows day 365.
 - A day's answer waits no longer than it has to, and on a made-up day it has a change of plane.
 - The radio brings a party home only on the landing that ends its day there, and says so if that's
