@@ -29,6 +29,7 @@ It needs a UTF-8 terminal of at least 80 by 24.
 | [ ] | Move the stop earlier or later |
 | + - | Hold the flight 5 minutes more or less |
 | u, r | Undo, or start the day over |
+| m | Put the day's best plan back on the board |
 | Tab | Swap the chart for the runways' limits and flying times |
 | Enter | Fly the day, or go to the first flight that's grounded |
 | n, p | Go to the next or the previous day |

@@ -11,16 +11,26 @@ import ./timetable { Flight, Timetable }
 // Each plane keeps its own selection, which is 0 for its base and n for its nth flight.
 data Draft { plan: Plan = Plan {}, plane: Plane = :pelican, selected: [Size; 2] = [0, 0] }
 
+// The most points that she has flown a day for, and the first plan that earned them.
+pub data Best { points: Int, plan: Plan }
+
+// The plan keeps every rule of flying, and scores just these points.
+fn Best.is_earned(self, today: Day) -> Bool {
+  clearance.clear(today, @plan) is some(cleared) and score.points(cleared) == @points
+}
+
 pub type Desk {
   pub readonly puzzle: Frozen<Puzzle>,
-  // The most points of any plan that she flew before she saw the answer.
-  pub readonly best: Int? = none,
+  // This counts only the plans that she flew before she saw the answer.
+  pub readonly best: Best? = none,
   pub readonly has_seen_answer: Bool = false,
   draft: Draft = Draft {},
   past: List<Frozen<Draft>> = [],
 }
+  claim if @best is some(kept) { kept.is_earned(@puzzle.day) }
+
   // A day keeps its best score, and earns no more once its answer has been shown.
-  claim every method { (@best else 0) >= (old @best else 0) }
+  claim every method { (@best?.points else 0) >= ((old @best)?.points else 0) }
   claim every method {
     if old @has_seen_answer { @has_seen_answer and @best == old @best }
   }
@@ -38,7 +48,7 @@ pub fn Desk.plan(self) -> read Plan { @draft.plan }
 pub fn Desk.plane(self) -> Plane { @draft.plane }
 
 // Undoing every change empties the board, but the day keeps its score.
-pub fn Desk.has_work(self) -> Bool { not @past.is_empty() or (@best else 0) > 0 }
+pub fn Desk.has_work(self) -> Bool { not @past.is_empty() or (@best?.points else 0) > 0 }
 
 pub fn Desk.timetable(self) -> Timetable { Timetable(@day(), @plan()) }
 
@@ -146,6 +156,15 @@ pub fn Desk.show_answer(edit self) {
   @has_seen_answer = true
 }
 
+pub fn Desk.bring_back_best(edit self) {
+  claim @plan() == (@best?.plan else old @plan())
+
+  kept = @best else return
+  if kept.plan == @plan() { return }
+  @remember()
+  @draft = Draft { plan: kept.plan }
+}
+
 fn Desk.remember(edit self) { @past.push(Frozen.of(@draft)) }
 
 pub fn Desk.undo(edit self) {
@@ -160,15 +179,18 @@ pub fn Desk.grounded_flights(self) -> List<Flight> {
 // Scores the plan, if it can be flown. If not, this selects the first flight that's grounded.
 pub fn Desk.dispatch(edit self) -> Cleared? {
   claim result == clearance.clear(old @day(), old @plan()) and @plan() == old @plan()
-  claim @best
-    == if result is some(cleared) and not @has_seen_answer {
-      max(old @best else 0, score.points(cleared))
-    } else {
-      old @best
-    }
+  claim if result is some(cleared)
+      and not @has_seen_answer
+      and score.points(cleared) > ((old @best)?.points else -1) {
+    @best is some(kept) and kept.points == score.points(cleared) and kept.plan == @plan()
+  } else {
+    @best == old @best
+  }
 
   if clearance.clear(@day(), @plan()) is some(cleared) {
-    if not @has_seen_answer { @best = max(@best else 0, score.points(cleared)) }
+    points = score.points(cleared)
+    is_matched = @best is some(kept) and kept.points >= points
+    if not @has_seen_answer and not is_matched { @best = Best { points, plan: @plan() } }
     return cleared
   }
 

@@ -143,11 +143,12 @@ const winning_keys: List<List<Text>> = [
 expect screen_after(1, winning_keys[0].join("")).contains("65 of 65 points")
 expect screen_after(2, winning_keys[1].join("")).contains("90 of 90 points")
 
-test "each day keeps the best score that was flown before its answer was shown" (
+test "each day keeps the first of its best plans that was flown before its answer was shown" (
   turns: List<Turn>,
 ) {
   set_time_limit(120s)
   var game = Game(1), number = 1, best = Map<Int, Int>(), has_seen = Set<Int>()
+  var first_to_earn = Map<(Int, Int), Plan>()  // by day and points
   for turn in turns {
     match turn {
       :next_day => {
@@ -164,6 +165,7 @@ test "each day keeps the best score that was flown before its answer was shown" 
         flown = model.fly(calendar.puzzle_for(number).day, game.app.desk.plan())
         _ = game.press("\r\r")
         if flown.keeps_the_rules() {
+          _ = first_to_earn.get_or_insert((number, flown.points), game.app.desk.plan())
           if not has_seen.has(number) { best[number] = max(best.get(number) else 0, flown.points) }
           if turn is :fly_and_see_answer(_) {
             expect game.press("s\r\r").contains("★★★")
@@ -175,12 +177,21 @@ test "each day keeps the best score that was flown before its answer was shown" 
       }
     }
 
-    expect game.app.number == number and game.app.desk.best == best.get(number)
+    expect game.app.number == number and game.app.desk.best?.points == best.get(number)
     set = calendar.puzzle_for(number)
     expect game.app.desk.day() == set.day
 
     stars = best.get(number).map(points => model.stars(set.day, points)) else " "
     expect game.press("").starts_with(" Day {number}: {set.title} {stars}")
+
+    var recalled = copy game
+    _ = recalled.press("m")
+    expect recalled.app.desk.plan()
+      == if best.get(number) is some(points) {
+        first_to_earn[(number, points)]
+      } else {
+        game.app.desk.plan()
+      }
   }
 }
 

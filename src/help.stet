@@ -21,7 +21,7 @@ const keys: List<(Text, Text)> = [
   ("x", "remove the stop"),
   ("[ ]", "move the stop earlier or later"),
   ("+ -", "hold the flight 5 minutes more or less"),
-  ("u r", "undo, or start the day over"),
+  ("u r m", "undo, start the day over, or bring back your best plan"),
   ("Tab", "swap the chart for the runways' limits and flying times"),
   ("Enter", "fly the day, or go to the first flight that's grounded"),
   ("n p", "go to the next or the previous day"),

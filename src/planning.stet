@@ -60,7 +60,7 @@ pub fn show(edit app: App, columns: Int, rows: Int) {
 fn header(app: App) {
   today = app.desk.day()
   stars = if app.desk.best is some(best) {
-    results.star_row(score.stars(best, score.full_marks(today)))
+    results.star_row(score.stars(best.points, score.full_marks(today)))
   } else {
     ""
   }
@@ -144,6 +144,7 @@ fn edit_keys(edit desk: Desk) {
   if ui.is_pressed(:char('-')) { desk.wait_less() }
   if ui.is_pressed(:char('u')) { desk.undo() }
   if ui.is_pressed(:char('r')) { desk.start_over() }
+  if ui.is_pressed(:char('m')) { desk.bring_back_best() }
   for id, digit in "123456789".bytes {
     if ui.is_pressed(:char(Char(digit))) { desk.toggle_party(id) }
   }

@@ -217,9 +217,37 @@ test "flying the answer earns no stars" {
   expect game.press("\r").contains("Fuel for later ☆☆☆")
 }
 
+test "m brings back the best plan, as one change that u undoes" {
+  var game = Game(1)
+  worse = game.press("b1a2\r\r\rrb1\r\r\r")
+  expect worse.contains("First rounds ★★☆") and worse.contains("30 of 65 points")
+  best = game.press("m")
+  expect best.contains("└ 2 Okoro") and best.contains("50 of 65 points")
+  expect game.press("m") == best
+  expect game.press("u") == worse
+}
+
+test "m does nothing on a day that has no best" {
+  expect screen_after(1, "b1m") == screen_after(1, "b1")
+  expect screen_after(1, "b1mu") == screen_after(1, "b")
+}
+
+test "of two plans with the same points, the first is kept" {
+  var game = Game(1)
+  expect game.press("b1a2\r\r\r{right}h\r\r").contains("★★☆  50 of 65 points")
+  expect game.press("\r").contains("16:45 G→H")
+  screen = game.press("m")
+  expect screen.contains("50 of 65 points") and not screen.contains("16:45 G→H")
+}
+
+test "neither r nor s touches the best plan" {
+  expect screen_after(1, "b1a2\r\r{each("\rr", "s", "s\r\r\r")}m").contains("50 of 65 points")
+}
+
 test "? shows all of the rules and keys, and goes back" {
   screen = screen_after(1, "b?")
   expect screen.contains("the weight that a runway allows.") and screen.contains("q         quit")
+  expect screen.contains("u r m     undo, start the day over, or bring back your best plan")
   expect not screen.contains("…")
   expect screen_after(1, "b?" + each("?", "\r")) == screen_after(1, "b")
 }
