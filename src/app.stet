@@ -1,6 +1,7 @@
 // The state of the game, and what the player can do to it. It knows nothing about the screen.
 import ./calendar { DayNumber }
 import ./clearance { Cleared }
+import ./dates
 import ./day { Time }
 import ./desk { Desk }
 
@@ -25,7 +26,7 @@ pub fn App.has_work(self) -> Bool {
 // Goes forward or back through the year, which wraps around.
 pub fn App.turn_to_day(edit self, days_later: Int) {
   @shelved[@number] = Frozen.of(@desk)
-  @number = (@number - 1 + days_later).floor_mod(calendar.last_day) + 1
+  @number = dates.days_after(@number, days_later)
   @desk = if @shelved.swap_remove(@number) is some(kept) {
     kept
   } else {
