@@ -33,6 +33,7 @@ It needs a UTF-8 terminal of at least 80 by 24.
 | Tab | Swap the chart for the runways' limits and flying times |
 | Enter | Fly the day, or go to the first flight that's grounded |
 | n, p | Go to the next or the previous day |
+| y | See the year. ← → move a day, ↑ ↓ a month, Tab finds a day left to win, and Enter opens it |
 | ?, q | Help, quit |
 
 To win the first day, type `b1a2`, →, `h3g4` and Enter. To have a party change planes, seat it on a

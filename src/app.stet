@@ -5,7 +5,12 @@ import ./dates
 import ./day { Time }
 import ./desk { Desk }
 
-pub type Phase = planning | help | flying(Frozen<Cleared>, Time) | results(Frozen<Cleared>)
+pub type Phase =
+  | planning
+  | help
+  | year(selected: DayNumber)
+  | flying(Frozen<Cleared>, Time)
+  | results(Frozen<Cleared>)
 
 pub type App {
   pub readonly number: DayNumber,
@@ -23,10 +28,20 @@ pub fn App.has_work(self) -> Bool {
   @desk.has_work() or @shelved.any((_, kept) => kept.has_work())
 }
 
+// This is none for a day that she hasn't opened.
+pub fn App.desk_for(self, number: DayNumber) -> read Desk? {
+  if number == @number { return @desk }
+  try @shelved.get(number)
+}
+
 // Goes forward or back through the year, which wraps around.
 pub fn App.turn_to_day(edit self, days_later: Int) {
+  @open_day(dates.days_after(@number, days_later))
+}
+
+pub fn App.open_day(edit self, number: DayNumber) {
   @shelved[@number] = Frozen.of(@desk)
-  @number = dates.days_after(@number, days_later)
+  @number = number
   @desk = if @shelved.swap_remove(@number) is some(kept) {
     kept
   } else {
@@ -62,5 +77,7 @@ pub fn App.show_answer(edit self) {
 }
 
 pub fn App.show_help(edit self) { @phase = :help }
+
+pub fn App.show_year(edit self, selected: DayNumber) { @phase = :year(selected) }
 
 pub fn App.back_to_planning(edit self) { @phase = :planning }

@@ -5,7 +5,7 @@ import ./islands { Island }
 import ./plan { Plan, wait_step }
 import ./planes { Plane }
 import ./puzzle { Puzzle }
-import ./score
+import ./score { Stars }
 import ./timetable { Flight, Timetable }
 
 // Each plane keeps its own selection, which is 0 for its base and n for its nth flight.
@@ -49,6 +49,11 @@ pub fn Desk.plane(self) -> Plane { @draft.plane }
 
 // Undoing every change empties the board, but the day keeps its score.
 pub fn Desk.has_work(self) -> Bool { not @past.is_empty() or (@best?.points else 0) > 0 }
+
+// This is none until the day has been flown.
+pub fn Desk.stars(self) -> Stars? { score.stars(try @best?.points, score.full_marks(@day())) }
+
+pub fn Desk.can_earn_more(self) -> Bool { not @has_seen_answer and @stars() != 3 }
 
 pub fn Desk.timetable(self) -> Timetable { Timetable(@day(), @plan()) }
 

@@ -24,7 +24,7 @@ const keys: List<(Text, Text)> = [
   ("u r m", "undo, start the day over, or bring back your best plan"),
   ("Tab", "swap the chart for the runways' limits and flying times"),
   ("Enter", "fly the day, or go to the first flight that's grounded"),
-  ("n p", "go to the next or the previous day"),
+  ("n p y", "go to the next or the previous day, or see the whole year"),
   ("q", "quit"),
 ]
 

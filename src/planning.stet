@@ -46,25 +46,21 @@ pub fn show(edit app: App, columns: Int, rows: Int) {
 
   for line in status.lines(app.desk) { ui.label(" {line.text}", style: line.style) }
   ui.label(
-    " a-h stop  1-9 seat  x remove  [ ] move  + - wait  u undo  Enter fly  ? help",
+    " a-h stop  1-9 seat  x drop  [] move  +- wait  u undo  Enter fly  y year  ? help",
     style: look.faint,
   )
   edit_keys(edit app.desk)
   if ui.is_pressed(:enter) { app.fly() }
   if ui.is_pressed(:char('n')) { app.turn_to_day(1) }
   if ui.is_pressed(:char('p')) { app.turn_to_day(-1) }
+  if ui.is_pressed(:char('y')) { app.show_year(app.number) }
   if ui.is_pressed(:char('?')) { app.show_help() }
   if ui.is_pressed(:tab) { app.shows_airfields = not app.shows_airfields }
 }
 
 fn header(app: App) {
   today = app.desk.day()
-  stars = if app.desk.best is some(best) {
-    results.star_row(score.stars(best.points, score.full_marks(today)))
-  } else {
-    ""
-  }
-
+  stars = app.desk.stars().map(results.star_row) else ""
   ui.row(padding: (1, 0), () => {
     ui.styled_text(
       [run("Day {app.number}: {app.desk.puzzle.title} ", look.strong), run(stars, look.fuel)],

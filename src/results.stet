@@ -45,10 +45,11 @@ pub fn show(edit app: App, flown: Cleared) {
 
   ui.canvas((edit frame) => draw_sunset(edit frame))
   ui.label(
-    " n next day  Enter back to the plan  s show an answer (no more stars today)",
+    " n next day  y year  Enter back to the plan  s show answer (no more stars today)",
     style: look.faint,
   )
   if ui.is_pressed(:char('n')) { app.turn_to_day(1) }
+  if ui.is_pressed(:char('y')) { app.show_year(app.number) }
   if ui.is_pressed(:char('s')) { app.show_answer() }
   if ui.is_pressed(:enter) or ui.is_pressed(:escape) { app.back_to_planning() }
 }

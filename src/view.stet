@@ -5,6 +5,7 @@ import ./flying
 import ./help
 import ./planning
 import ./results
+import ./year
 
 const min_columns = 80
 const min_rows = 24
@@ -18,6 +19,7 @@ pub fn show(edit app: App) {
       match copy app.phase {
         :planning => planning.show(edit app, columns, rows)
         :help => help.show(edit app)
+        :year(selected) => year.show(edit app, selected)
         :flying(flown, now) => flying.show(edit app, flown, now)
         :results(flown) => results.show(edit app, flown)
       }

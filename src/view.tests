@@ -1,7 +1,7 @@
 // These tests play the game with no terminal.
 import ./calendar { DayNumber }
 import ./plan { Route }
-import ./player { Game, down, left, right, screen_after, up }
+import ./player { Game, down, escape, left, right, screen_after, up }
 
 test "an island's letter adds a stop after the selected one" {
   expect screen_after(1, "b").contains("▸16:45 A→B 17:06")
@@ -328,6 +328,9 @@ const all_keys: List<Text> = [
   "n",
   "p",
   "s",
+  "m",
+  "y",
+  escape,
   "?",
   "q",
 ]
