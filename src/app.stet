@@ -3,7 +3,8 @@ import ./calendar { DayNumber }
 import ./clearance { Cleared }
 import ./dates
 import ./day { Time }
-import ./desk { Desk }
+import ./desk { Desk, Page }
+import ./logbook { Logbook, Refusal }
 
 pub type Phase =
   | planning
@@ -23,6 +24,30 @@ pub type App {
 }
 
 pub fn App.new(number: DayNumber) -> App { App { number, desk: Desk(calendar.puzzle_for(number)) } }
+
+pub fn App.restore(book: Logbook) -> App {
+  var app = App(book.open_day)
+  for number, page in book.pages {
+    restored = Desk.restore(calendar.puzzle_for(number), page) else fail Refusal.damaged
+    if number == app.number {
+      app.desk = restored
+    } else {
+      app.shelved[number] = Frozen.of(restored)
+    }
+  }
+
+  app
+}
+
+pub fn App.logbook(self) -> Logbook {
+  var book = Logbook { open_day: @number }
+  for number in 1..=calendar.last_day {
+    page = @desk_for(number)?.page() else continue
+    if page != Page {} { book.pages[number] = page }
+  }
+
+  book
+}
 
 pub fn App.has_work(self) -> Bool {
   @desk.has_work() or @shelved.any((_, kept) => kept.has_work())

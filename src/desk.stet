@@ -2,7 +2,7 @@
 import ./clearance { Cleared }
 import ./day { Day, PartyId }
 import ./islands { Island }
-import ./plan { Plan, wait_step }
+import ./plan { Plan, Wait, wait_step }
 import ./planes { Plane }
 import ./puzzle { Puzzle }
 import ./score { Stars }
@@ -18,6 +18,9 @@ pub data Best { points: Int, plan: Plan }
 fn Best.is_earned(self, today: Day) -> Bool {
   clearance.clear(today, @plan) is some(cleared) and score.points(cleared) == @points
 }
+
+// What the logbook keeps of a day.
+pub data Page { plan: Plan = Plan {}, best: Best? = none, has_seen_answer: Bool = false }
 
 pub type Desk {
   pub readonly puzzle: Frozen<Puzzle>,
@@ -40,6 +43,32 @@ pub type Desk {
   claim every method except [show_answer] { @has_seen_answer == old @has_seen_answer }
 
 pub fn Desk.new(take puzzle: Puzzle) -> Desk { Desk { puzzle: Frozen.of(puzzle) } }
+
+// Returns none if the page seats a stranger, or has a best that its plan doesn't earn.
+pub fn Desk.restore(take puzzle: Puzzle, page: Page) -> Desk? {
+  claim if result is some(desk) { desk.page() == page and desk.day() == puzzle.day }
+
+  if seats_a_stranger(puzzle.day, page.plan) { return none }
+  if page.best is some(best)
+      and (seats_a_stranger(puzzle.day, best.plan) or not best.is_earned(puzzle.day)) {
+    return none
+  }
+
+  Desk {
+    puzzle: Frozen.of(puzzle),
+    best: page.best,
+    has_seen_answer: page.has_seen_answer,
+    draft: Draft { plan: page.plan },
+  }
+}
+
+fn seats_a_stranger(today: Day, draft: Plan) -> Bool {
+  (draft.pelican.legs + draft.tern.legs).any(leg => leg.riders.any(id => id >= today.parties.size))
+}
+
+pub fn Desk.page(self) -> Page {
+  Page { plan: @plan(), best: @best, has_seen_answer: @has_seen_answer }
+}
 
 pub fn Desk.day(self) -> read Day { @puzzle.day }
 
@@ -136,8 +165,9 @@ pub fn Desk.toggle_party(edit self, id: PartyId) {
 
 pub fn Desk.wait_longer(edit self) {
   at = @selected_leg() else return
+  longer = Wait.of(@plan().route(@plane()).legs[at].wait + wait_step) else return
   @remember()
-  @draft.plan.route(@plane()).legs[at].wait += wait_step
+  @draft.plan.route(@plane()).legs[at].wait = longer
 }
 
 pub fn Desk.wait_less(edit self) {

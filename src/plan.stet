@@ -7,8 +7,12 @@ import ./planes { Plane }
 // A wait is changed by this many minutes at a time.
 pub const wait_step = 5
 
+// Nobody could key in a wait this long. The bound is for an altered logbook, whose waits could
+// otherwise overflow the day's times.
+pub type Wait = Int where 0 <= it <= 1_000_000_000
+
 // `wait` is the extra minutes that the plane spends on the ground before it leaves for `to`.
-pub data Leg { to: Island, riders: List<PartyId> = [], wait: Size = 0 }
+pub data Leg { to: Island, riders: List<PartyId> = [], wait: Wait = 0 }
 
 pub data Route { legs: List<Leg> = [] }
 

@@ -3,6 +3,7 @@ import extra/term_ui as ui
 import ./app { App }
 import ./calendar { DayNumber }
 import ./flying
+import ./logbook
 import ./view
 
 pub const up = "\x1b[A"
@@ -15,6 +16,11 @@ pub data Game { app: App, session: ui.Session }
 
 pub fn Game.new(number: DayNumber, size: (Int, Int) = (80, 24)) -> Game {
   Game { app: App(number), session: ui.Session.new(size) }
+}
+
+// Starts a game on a logbook's bytes.
+pub fn Game.load(contents: [u8]) -> Game {
+  Game { app: App.restore(logbook.decode(contents)), session: ui.Session.new((80, 24)) }
 }
 
 // Types the keys, and returns the text on the screen.
