@@ -13,6 +13,8 @@ pub Logbook is Bytes { is_saved = true }
 pub table Refusal | message: LogLine {
   not_a_logbook   | "it isn't a logbook"
   damaged         | "it's damaged"
+  no_folder       | "its folder is missing"
+  in_use          | "another game is using it"
 }
 
 // A logbook's file has this, then a checksum of the rest, and then the Logbook.

@@ -4,18 +4,22 @@
 import cli
 import io
 import screen_io { ScreenIo }
+import settings
 import terminal
 import extra/term_ui as ui
 import ./app { App }
 import ./calendar { DayNumber }
+import ./logbook { Refusal }
+import ./storage
 import ./view
 
 // Dispatch two small planes, and get everyone home before sunset.
 data Options {
-  day: DayNumber = 1,  // the day to start on, from 1 to 365
+  day: DayNumber?,     // the day to start on, from 1 to 365, in place of the one last open
+  logbook: cli.File?,  // where to keep the year, in place of ~/.island-hopper
 }
 
-Options is cli.Cli { day as "--day N" }
+Options is cli.Cli { day as "--day N", logbook as "--logbook FILE" }
 
 // How long the program has to finish after a signal such as SIGTERM.
 const time_to_stop = 5s
@@ -33,9 +37,11 @@ fn run_on_screen(edit app: App) -> ui.Ending {
   ending
 }
 
-fn main() -> u8 {
-  options = cli.read<Options>("island-hopper") catch e { return cli.report(e) }
-  var app = App(options.day)
+// Returns the exit code, or fails if the logbook can't be used.
+fn play(path: Path, day: DayNumber?) -> u8 {
+  file = storage.open(path)
+  var app = App.restore(file.read())
+  if day is some(number) { app.open_day(number) }
   ending = run_on_screen(edit app) catch e {
     return io.report(1, "island-hopper: can't use the terminal: {e}")
   }
@@ -43,5 +49,20 @@ fn main() -> u8 {
   match ending {
     :quit => 0
     :interrupted => 130  // as a shell reports Ctrl-C
+  }
+}
+
+pub fn main() -> u8 {
+  options = cli.read<Options>("island-hopper") catch e { return cli.report(e) }
+  path = options.logbook?.path()
+    else settings.path("HOME/.island-hopper")
+    else return io.report(1, "island-hopper: there's no home folder, so name a file with --logbook")
+
+  play(path, options.day) catch e {
+    match e {
+      Refusal(refusal) =>
+        io.report(1, "island-hopper: can't use the logbook {path}: {refusal.message}")
+      io.Error(failure) => io.report(1, "island-hopper: can't use the logbook {failure}")
+    }
   }
 }

@@ -1,0 +1,40 @@
+// The logbook's file, which only one running game has at a time.
+import file_details
+import io
+import ./logbook { Logbook, Refusal }
+
+// Other games are kept out until this is dropped, or the game is killed.
+pub type LogbookFile { path: Path, _lock: io.Lock }
+
+// A game that has just been killed may not have let go of the lock yet.
+const time_to_let_go = 250ms
+
+pub fn open(named: Path) -> LogbookFile {
+  // A link and the file that it leads to have to share a lock.
+  path = file_details.resolve_link(named)
+
+  // This comes first, so that a lock isn't left beside something else that was named by mistake.
+  if open_if_there(path) is some(file)
+      and file.read_exact(0, logbook.heading.size) != logbook.heading.bytes {
+    fail Refusal.not_a_logbook
+  }
+
+  // Each save replaces the logbook's own file, so a lock on that wouldn't last.
+  lock = io.lock("{path}.lock", time_to_let_go) catch e {
+    if e.reason is :busy { fail Refusal.in_use }
+    if e.reason is :missing { fail Refusal.no_folder }
+    fail e
+  }
+
+  LogbookFile { path, _lock: lock }
+}
+
+fn open_if_there(path: Path) -> io.File? {
+  file_details.open_regular_file(path) catch io.Error { reason: :missing, .. } { none }
+}
+
+// A missing file is a fresh year.
+pub fn LogbookFile.read(self) -> Logbook {
+  file = open_if_there(@path) else return Logbook {}
+  logbook.decode(file.read_all())
+}
