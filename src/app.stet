@@ -4,7 +4,7 @@ import ./clearance { Cleared }
 import ./dates
 import ./day { Time }
 import ./desk { Desk, Page }
-import ./logbook { Logbook, Refusal }
+import ./logbook { Logbook, Refusal, Storage }
 
 pub type Phase =
   | planning
@@ -19,14 +19,20 @@ pub type App {
   pub desk: Desk,
   // The other days that she has opened, as she left them.
   shelved: Map<DayNumber, Frozen<Desk>> = Map(),
+  // The logbook as of the latest save, even if that failed.
+  recorded: Frozen<Logbook>,
+  pub readonly is_saved: Bool = true,
   pub shows_airfields: Bool = false,
   pub is_confirming_quit: Bool = false,
 }
 
-pub fn App.new(number: DayNumber) -> App { App { number, desk: Desk(calendar.puzzle_for(number)) } }
+pub fn App.new(number: DayNumber) -> App {
+  App { number, desk: Desk(calendar.puzzle_for(number)), recorded: Frozen.of(Logbook {}) }
+}
 
 pub fn App.restore(book: Logbook) -> App {
   var app = App(book.open_day)
+  app.recorded = Frozen.of(book)
   for number, page in book.pages {
     restored = Desk.restore(calendar.puzzle_for(number), page) else fail Refusal.damaged
     if number == app.number {
@@ -49,8 +55,16 @@ pub fn App.logbook(self) -> Logbook {
   book
 }
 
-pub fn App.has_work(self) -> Bool {
-  @desk.has_work() or @shelved.any((_, kept) => kept.has_work())
+pub fn App.save(edit self) {
+  @recorded = Frozen.of(@logbook())
+  @is_saved = Storage.save(@recorded) is :saved
+}
+
+// Call this after every key, since it looks only at the open day.
+pub fn App.save_if_changed(edit self) {
+  if @recorded.open_day != @number or (@recorded.pages.get(@number) else Page {}) != @desk.page() {
+    @save()
+  }
 }
 
 // This is none for a day that she hasn't opened.

@@ -76,9 +76,6 @@ pub fn Desk.plan(self) -> read Plan { @draft.plan }
 
 pub fn Desk.plane(self) -> Plane { @draft.plane }
 
-// Undoing every change empties the board, but the day keeps its score.
-pub fn Desk.has_work(self) -> Bool { not @past.is_empty() or (@best?.points else 0) > 0 }
-
 // This is none until the day has been flown.
 pub fn Desk.stars(self) -> Stars? { score.stars(try @best?.points, score.full_marks(@day())) }
 

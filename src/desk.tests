@@ -132,7 +132,12 @@ test "no edit of the stops unseats a party whose flight is still made" {
   }
 }
 
-type Turn = fly(first_keys: u8) | fly_and_see_answer(first_keys: u8) | next_day | previous_day
+type Turn =
+  | fly(first_keys: u8)
+  | fly_and_see_answer(first_keys: u8)
+  | next_day
+  | previous_day
+  | restart
 
 // These win the first two days, and their beginnings score less or are grounded.
 const winning_keys: List<List<Text>> = [
@@ -158,6 +163,12 @@ test "each day keeps the first of its best plans that was flown before its answe
       :previous_day => {
         _ = game.press("p")
         number = if number == 1 { 365 } else { number - 1 }
+      }
+      :restart => {
+        before = copy game.app.desk.plan()
+        game.restart()
+        _ = game.press("u")
+        expect game.app.desk.plan() == before
       }
       :fly(count) | :fly_and_see_answer(count) => {
         keys = winning_keys[(number + 1) % 2]
@@ -198,11 +209,12 @@ test "each day keeps the first of its best plans that was flown before its answe
 type Play = win | add_a_stop | see_answer | undo_all | clear_board | next_day | previous_day
 
 // This tries every four plays in a row. What she has to lose is read off each day's screen.
-test "q never quits without asking while any day shows a flight or a star" {
+test "q never quits without asking while any day shows a flight or a star that isn't saved" {
   set_time_limit(120s)
   plays = List.filled_by(4, _ => each(Play.all))
   var game = Game(1), shows_work = Map<Int, Bool>()
-  for done, play in plays {
+  game.storage.is_full = true
+  for play in plays {
     _ = game.press(match play {
       :win => "r{left}{winning_keys[(game.app.number + 1) % 2].join("")}\r\r"
       :add_a_stop => "e"
@@ -220,8 +232,11 @@ test "q never quits without asking while any day shows a flight or a star" {
     asks = leaving.press("q").contains("Quit?")
     expect leaving.session.has_quit() != asks
     if shows_work.any((_, shown) => shown) { expect asks }
-    if plays[..done + 1].all(each => each is :next_day | :previous_day) { expect not asks }
   }
+
+  game.storage.is_full = false
+  expect not game.press("q").contains("Quit?") and game.session.has_quit()
+  expect game.storage.book == game.app.logbook()
 }
 
 test "the arrows go from plane to plane, and each keeps its own selection" {

@@ -9,6 +9,10 @@ pub data Logbook { open_day: DayNumber = 1, pages: Map<DayNumber, Page> = Map() 
 
 pub Logbook is Bytes { is_saved = true }
 
+pub port Storage {
+  save(book: Logbook) keeps within forever -> saved | failed
+}
+
 // Why the game won't start on a logbook.
 pub table Refusal | message: LogLine {
   not_a_logbook   | "it isn't a logbook"

@@ -9,7 +9,7 @@ import terminal
 import extra/term_ui as ui
 import ./app { App }
 import ./calendar { DayNumber }
-import ./logbook { Refusal }
+import ./logbook { Refusal, Storage }
 import ./storage
 import ./view
 
@@ -42,7 +42,7 @@ fn play(path: Path, day: DayNumber?) -> u8 {
   file = storage.open(path)
   var app = App.restore(file.read())
   if day is some(number) { app.open_day(number) }
-  ending = run_on_screen(edit app) catch e {
+  ending = with Storage = file { run_on_screen(edit app) } catch e {
     return io.report(1, "island-hopper: can't use the terminal: {e}")
   }
 

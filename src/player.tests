@@ -1,9 +1,10 @@
 // Plays the game with no terminal, for the tests.
 import extra/term_ui as ui
+import extra/tui { Frame }
 import ./app { App }
 import ./calendar { DayNumber }
 import ./flying
-import ./logbook
+import ./logbook { Logbook, Storage }
 import ./view
 
 pub const up = "\x1b[A"
@@ -12,7 +13,19 @@ pub const left = "\x1b[D"
 pub const right = "\x1b[C"
 pub const escape = "\x1b"
 
-pub data Game { app: App, session: ui.Session }
+// Keeps the logbook in memory.
+pub data FakeStorage { book: Logbook = Logbook {}, is_full: Bool = false, tries: Int = 0 }
+
+pub FakeStorage is Storage {
+  fn save(edit self, book: Logbook) -> Storage.save {
+    @tries += 1
+    if @is_full { return :failed }
+    @book = book
+    :saved
+  }
+}
+
+pub data Game { app: App, session: ui.Session, storage: FakeStorage = FakeStorage {} }
 
 pub fn Game.new(number: DayNumber, size: (Int, Int) = (80, 24)) -> Game {
   Game { app: App(number), session: ui.Session.new(size) }
@@ -20,13 +33,23 @@ pub fn Game.new(number: DayNumber, size: (Int, Int) = (80, 24)) -> Game {
 
 // Starts a game on a logbook's bytes.
 pub fn Game.load(contents: [u8]) -> Game {
-  Game { app: App.restore(logbook.decode(contents)), session: ui.Session.new((80, 24)) }
+  book = logbook.decode(contents)
+  Game { app: App.restore(book), session: ui.Session.new((80, 24)), storage: FakeStorage { book } }
+}
+
+// Kills the game, and starts another on what it had saved.
+pub fn Game.restart(edit self) { self = Game.load(logbook.encode(@storage.book)) }
+
+pub fn Game.frame(edit self) -> Frame {
+  @session.render((edit provider) => with ui.View = edit provider, Storage = edit @storage {
+    view.show(edit @app)
+  })
 }
 
 // Types the keys, and returns the text on the screen.
 pub fn Game.press(edit self, keys: Str) -> Text {
   @session.send_keys(keys, uses_alt: false)
-  @session.render((edit provider) => with ui.View = edit provider { view.show(edit @app) }).text()
+  @frame().text()
 }
 
 // Lets some of the day's minutes pass, and returns the text on the screen.

@@ -1,7 +1,7 @@
 // The logbook's file, which only one running game has at a time.
 import file_details
 import io
-import ./logbook { Logbook, Refusal }
+import ./logbook { Logbook, Refusal, Storage }
 
 // Other games are kept out until this is dropped, or the game is killed.
 pub type LogbookFile { path: Path, _lock: io.Lock }
@@ -37,4 +37,12 @@ fn open_if_there(path: Path) -> io.File? {
 pub fn LogbookFile.read(self) -> Logbook {
   file = open_if_there(@path) else return Logbook {}
   logbook.decode(file.read_all())
+}
+
+pub LogbookFile is Storage {
+  // A signal mustn't cancel the save of a change that's about to be shown.
+  fn save(self, book: Logbook) -> Storage.save {
+    as_cleanup(() => io.save(@path, logbook.encode(book))) catch _ { return :failed }
+    :saved
+  }
 }

@@ -6,6 +6,7 @@ import ./help
 import ./planning
 import ./results
 import ./year
+import ./look
 
 const min_columns = 80
 const min_rows = 24
@@ -17,28 +18,35 @@ pub fn show(edit app: App) {
       ui.text("Please make the terminal at least {min_columns} by {min_rows}, or press q to quit.")
     } else {
       match copy app.phase {
-        :planning => planning.show(edit app, columns, rows)
+        :planning => planning.show(edit app, columns, if app.is_saved { rows } else { rows - 1 })
         :help => help.show(edit app)
         :year(selected) => year.show(edit app, selected)
         :flying(flown, now) => flying.show(edit app, flown, now)
         :results(flown) => results.show(edit app, flown)
       }
     }
+
+    // This follows every handler that changes a day, and comes before the change is painted.
+    app.save_if_changed()
+    if not app.is_saved {
+      ui.label(
+        " Not saved: the logbook can't be written. Each change, and q, tries again.",
+        style: look.bad,
+      )
+    }
   })
 
   if ui.is_pressed(:char('q')) {
-    if app.has_work() { app.is_confirming_quit = true } else { ui.quit() }
+    if not app.is_saved { app.save() }
+    if app.is_saved { ui.quit() } else { app.is_confirming_quit = true }
   }
 
   if app.is_confirming_quit { confirm_quit(edit app) }
 }
 
-// Nothing is saved, and q is next to both a and 1.
 fn confirm_quit(edit app: App) {
   ui.dialog("quit", "Quit?", () => {
-    ui.text(
-      "Your plans and stars aren't saved. To come back to this day, start with --day {app.number}."
-    )
+    ui.text("Your latest changes aren't saved, and will be lost if you quit now.")
     if ui.is_pressed(:char('y'), help: "quit") { ui.quit() }
     if ui.is_pressed(:char('n'), help: "keep playing") or ui.is_pressed(:escape) {
       app.is_confirming_quit = false

@@ -257,19 +257,42 @@ test "a day's advice stays until the flights need its rows" {
   expect not screen_after(1, "ea".repeat(4)).contains("Press b to send")
 }
 
-test "q asks first if there's a plan to lose, on this day or another" {
+test "q asks first if there's an unsaved plan, on this day or another" {
   var game = Game(1)
-  keys = each("b", "bn")
-  expect game.press("{keys}q").contains("Quit?") and not game.session.has_quit()
-  expect game.press("cn") == screen_after(1, keys)
+  game.storage.is_full = true
+  before = game.press(each("b", "bn"))
+  expect game.press("q").contains("Quit?") and not game.session.has_quit()
+  expect game.press("cn") == before
   _ = game.press("qy")
   expect game.session.has_quit()
 }
 
-test "q asks first if there are stars to lose, though every change was undone" {
+test "q asks first if there are unsaved stars, though every change was undone" {
   var game = Game(1)
+  game.storage.is_full = true
   expect game.press("{first_rounds}\r\r\r{"u".repeat(8)}").contains("First rounds ★★★")
   expect game.press("{each("", "n")}q").contains("Quit?") and not game.session.has_quit()
+}
+
+test "every screen says so if a save has failed, and keeps its key line" {
+  keys = each("b", "b?", "by", "b\r", "b\r\r")
+  var game = Game(12)
+  game.storage.is_full = true
+  (screen, usual) = (game.press(keys), screen_after(12, keys))
+  expect screen.lines()[23].starts_with(" Not saved") and not usual.contains("Not saved")
+  expect screen.lines()[22] == usual.lines()[23] and not screen.contains("…")
+  game.session.resize((40, 10))
+  expect game.press("").contains("Not saved")
+}
+
+test "a save is tried once for each change, and for nothing else" {
+  var game = Game(1)
+  game.storage.is_full = each(false, true)
+  _ = game.press("b1{up}{down}\t9??y{right}{escape}")
+  expect game.storage.tries == 2
+  _ = game.press("\r")
+  _ = game.watch(60)
+  expect game.storage.tries == 3
 }
 
 // Enters one plane's route as a player would: its stops, and then each flight's wait and riders.
@@ -335,7 +358,7 @@ const all_keys: List<Text> = [
   "q",
 ]
 
-test "any keys on any screen leave the selection on a stop" (
+test "any keys on any screen leave the selection on a stop, and the year saved" (
   number: DayNumber,
   choices: List<u8>,
   columns: u8,
@@ -343,12 +366,18 @@ test "any keys on any screen leave the selection on a stop" (
 ) {
   set_time_limit(120s)
   var game = Game(number, (70 + Int(columns) / 2, 20 + Int(rows) / 8))
+  _ = game.press("")  // The real game draws its first screen before any key.
   for choice in choices {
     _ = game.press(all_keys[choice % all_keys.size])
     _ = game.watch(1)
     desk = game.app.desk
     expect desk.selected(desk.plane()) <= desk.plan().route(desk.plane()).legs.size
+    expect game.storage.book == game.app.logbook()
   }
+
+  before = game.app.logbook()
+  game.restart()
+  expect game.app.logbook() == before
 }
 
 test "the busiest day's results fit on the smallest screen, above the sunset" {

@@ -1,5 +1,4 @@
 import ./player { Game, down, escape, left, right, screen_after, up }
-import ./view
 
 // Each day's mark, in order.
 fn marks(screen: Str) -> List<Text> {
@@ -40,10 +39,7 @@ test "the selection starts on the open day, and the pointers meet at its mark" {
      ▸February  · · · · · · · · + · · · · · · · · · · · · · · · · · · ·
     """
 
-  frame = game.session.render((edit provider) => with ui.View = edit provider {
-    view.show(edit game.app)
-  })
-
+  frame = game.frame()
   expect ui.highlighted_text(frame).trim() == "+"
   expect frame.text().contains("Day 40, 9 February: End of term")
   expect frame.text().contains("* answer seen") and not frame.text().contains("…")
