@@ -1,12 +1,13 @@
 // These tests run whole games on a simulated machine, which has a disk.
 import extra/tui
 import server/scenarios {
-  CommandResult, HostProcess, becomes_true, main_host, read_file_bytes, run_command, start_command,
-  write_file,
+  CommandResult, HostProcess, becomes_true, main_host, power_loss, read_file_bytes, run_command,
+  set_disk_fault, start_command, write_file,
 }
 import ./desk { Best, Page }
 import ./main
 import ./plan { Plan }
+import ./player { Game, left, right, up }
 
 fn screen(game: HostProcess) -> Text {
   var pane = tui.Pane.new(80, 24, 0)
@@ -107,4 +108,148 @@ test "of games that start together, just one gets the logbook" with scenarios {
     endings = games.map(game => game.wait_for_exit(5s))
     expect endings.count(code => code is none) == 1 and endings.count(code => code == 1) == 2
   }))
+}
+
+// Wins day 1, and leaves day 2 open with a plan that's grounded.
+fn play_two_days(game: HostProcess) {
+  press(game, "b1a2{right}h3g4\r\r", "65 of 65 points")
+  press(game, "nbca2{up}1", "2 flights grounded")
+}
+
+test "a restart brings back the open day and every plan, but nothing to undo" with scenarios {
+  scenarios.run(main.main, autostart: false, () => {
+    first = start()
+    play_two_days(first)
+    quit(first)
+
+    game = start()
+    opening = screen(game)
+    for text in ["Day 2:", "2 flights grounded", "44 kg over", "79 kg over"] {
+      expect opening.contains(text)
+    }
+
+    press(game, "u\t", "lifts kg")
+    press(game, "\t", opening)
+    press(game, "\r", "44 kg overweight")
+    press(game, "p", "First rounds ★★★")
+    expect screen(game).count("kg free") == 4
+    quit(game)
+
+    whole = read_file_bytes("year") else panic("it was saved")
+    write_file("year", whole[..whole.size / 2])
+    expect_refusal("--logbook year", "it's damaged")
+    expect read_file_bytes("year") == whole[..whole.size / 2]
+  })
+}
+
+test "the best plan outlasts a worse one and a restart" with scenarios {
+  scenarios.run(main.main, autostart: false, () => {
+    first = start()
+    press(first, "b1a2\r\r\rrb1\r\r", "☆☆☆  30 of 65 points")
+    quit(first)
+
+    game = start()
+    expect screen(game).contains("★★☆") and screen(game).contains("30 of 65 points")
+    press(game, "m", "50 of 65 points")
+    press(game, "mu", "30 of 65 points")
+  })
+}
+
+test "killing the game doesn't make it forget that the answer was shown" with scenarios {
+  scenarios.run(main.main, autostart: false, () => {
+    first = start()
+    press(first, "b1a2\r\rs", "65 of 65 points")
+    first.signal(:kill)
+
+    game = start()
+    press(game, "\r\r", "these stars aren't kept")
+    expect screen(game).contains("65 of 65 points")
+    press(game, "\r", "First rounds ★★☆")
+    press(game, "m", "50 of 65 points")
+  })
+}
+
+test "points count even if Ctrl-C comes while the planes are in the air" with scenarios {
+  scenarios.run(main.main, autostart: false, () => {
+    first = start()
+    play_two_days(first)
+    press(first, "ng4{"+".repeat(14)}\r", "skip to the score")
+    first.type_text("\x03")
+    expect first.wait_for_exit(1s) == 130
+
+    game = start("--logbook year --day 40")
+    press(game, "y", "4 of 1095 stars, and 1 day with three")
+    for text in ["January   3 + 1 · ", "February  {"· ".repeat(27)}·", "Day 40, 9 February"] {
+      expect screen(game).contains(text)
+    }
+
+    press(game, up + left.repeat(6), "60 of 115 points")
+    quit(game)
+    expect screen(start()).contains("Day 40:")
+  })
+}
+
+test "a game keeps others out after it has saved, and goes on saving" with scenarios {
+  scenarios.run(main.main, autostart: false, () => {
+    game = start()
+    press(game, "b", "A→B 17:06")
+    before = read_file_bytes("year")
+    expect_refusal("--logbook year --day 9", "another game is using it")
+    expect read_file_bytes("year") == before
+    press(game, "1", "30 of 65 points")
+    quit(game)
+    expect screen(start()).contains("30 of 65 points")
+  })
+}
+
+test "play goes on while the disk is full, and the next change saves it all" with scenarios {
+  scenarios.run(main.main, autostart: false, () => {
+    game = start()
+    press(game, "b", "A→B 17:06")
+    set_disk_fault(:full)
+    press(game, "1", "└ 1 Baptiste")
+    expect screen(game).contains("Not saved")
+    press(game, "q", "Quit?")
+    press(game, "n\t", "lifts kg")
+    set_disk_fault(:ok)
+    press(game, "a", "17:16 B→A")
+    expect not screen(game).contains("Not saved")
+    quit(game)
+
+    next = screen(start())
+    expect next.contains("└ 1 Baptiste") and next.contains("17:16 B→A") and next.count("└") == 1
+  })
+}
+
+test "whatever fails during a save, the next game has all that was shown as saved" with scenarios {
+  set_time_limit(120s)
+  var twin = Game(1), steps = List<(Text, Text, Logbook)>()
+  for key in ["b", "1", "\r", "\r", "s", "n"] {
+    shown = twin.press(key)
+    steps.push((key, shown, twin.app.logbook()))
+  }
+
+  scenarios.run(main.main, autostart: false, () => {
+    game = start()
+
+    // Until a change has been shown with no warning, it may or may not be kept.
+    var possible: List<List<u8>?> = [none]
+    simulate(
+      () => for (key, shown, book) in steps {
+        game.type_text(key)
+        has_stopped = game.wait_for_exit(50ms) is not none
+        if screen(game) == shown { possible.clear() }
+        possible.push(logbook.encode(book))
+
+        // A simulated panic drops the key, so the later steps would no longer apply.
+        if has_stopped or (screen(game) != shown and not screen(game).contains("Not saved")) {
+          break
+        }
+      }
+    )
+
+    power_loss()
+    quit(start())
+    expect possible.has(read_file_bytes("year"))
+  })
 }

@@ -358,9 +358,12 @@ const all_keys: List<Text> = [
   "q",
 ]
 
+// Each key redraws the board, so thousands of stops in a row would take minutes.
+type Choices = List<u8> where it.size <= 500
+
 test "any keys on any screen leave the selection on a stop, and the year saved" (
   number: DayNumber,
-  choices: List<u8>,
+  choices: Choices,
   columns: u8,
   rows: u8,
 ) {
