@@ -31,9 +31,17 @@ pub fn App.new(number: DayNumber) -> App {
 }
 
 pub fn App.restore(book: Logbook) -> App {
+  claim if succeeds { is_kept_in(book, result) }
+
   var app = App(book.open_day)
   app.recorded = Frozen.of(book)
-  for number, page in book.pages {
+  for number in 1..calendar.last_day + 1 {
+    invariant app.number == book.open_day
+    invariant every other: DayNumber {
+      app.page_for(other) == if other < number { book.page_for(other) } else { Page {} }
+    }
+
+    page = book.pages.get(number) else continue
     restored = Desk.restore(calendar.puzzle_for(number), page) else fail Refusal.damaged
     if number == app.number {
       app.desk = restored
@@ -46,13 +54,27 @@ pub fn App.restore(book: Logbook) -> App {
 }
 
 pub fn App.logbook(self) -> Logbook {
+  claim is_kept_in(result, self)
+
   var book = Logbook { open_day: @number }
-  for number in 1..=calendar.last_day {
-    page = @desk_for(number)?.page() else continue
+  for number in 1..calendar.last_day + 1 {
+    invariant every other: DayNumber {
+      book.page_for(other) == if other < number { @page_for(other) } else { Page {} }
+    }
+
+    page = @page_for(number)
     if page != Page {} { book.pages[number] = page }
   }
 
   book
+}
+
+fn App.page_for(self, number: DayNumber) -> Page { @desk_for(number)?.page() else Page {} }
+
+// The logbook and the game agree on the open day, and on every day's plan, best and answer.
+spec fn is_kept_in(book: Logbook, app: App) -> Bool {
+  book.open_day == app.number
+    and every number: DayNumber { book.page_for(number) == app.page_for(number) }
 }
 
 pub fn App.save(edit self) {
@@ -62,9 +84,7 @@ pub fn App.save(edit self) {
 
 // Call this after every key, since it looks only at the open day.
 pub fn App.save_if_changed(edit self) {
-  if @recorded.open_day != @number or (@recorded.pages.get(@number) else Page {}) != @desk.page() {
-    @save()
-  }
+  if @recorded.open_day != @number or @recorded.page_for(@number) != @desk.page() { @save() }
 }
 
 // This is none for a day that she hasn't opened.
@@ -79,6 +99,9 @@ pub fn App.turn_to_day(edit self, days_later: Int) {
 }
 
 pub fn App.open_day(edit self, number: DayNumber) {
+  claim @number == number
+  claim every other: DayNumber { @page_for(other) == (old self).page_for(other) }
+
   @shelved[@number] = Frozen.of(@desk)
   @number = number
   @desk = if @shelved.swap_remove(@number) is some(kept) {

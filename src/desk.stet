@@ -30,7 +30,11 @@ pub type Desk {
   draft: Draft = Draft {},
   past: List<Frozen<Draft>> = [],
 }
-  claim if @best is some(kept) { kept.is_earned(@puzzle.day) }
+  // A day's best is the score of its kept plan, which keeps every rule of flying.
+  claim if @best is some(kept) {
+    clearance.clear(@puzzle.day, kept.plan) is some(cleared)
+      and score.points(cleared) == kept.points
+  }
 
   // A day keeps its best score, and earns no more once its answer has been shown.
   claim every method { (@best?.points else 0) >= ((old @best)?.points else 0) }
@@ -47,6 +51,7 @@ pub fn Desk.new(take puzzle: Puzzle) -> Desk { Desk { puzzle: Frozen.of(puzzle) 
 // Returns none if the page seats a stranger, or has a best that its plan doesn't earn.
 pub fn Desk.restore(take puzzle: Puzzle, page: Page) -> Desk? {
   claim if result is some(desk) { desk.page() == page and desk.day() == puzzle.day }
+  claim (result is not none) == makes_sense(page, puzzle.day)
 
   if seats_a_stranger(puzzle.day, page.plan) { return none }
   if page.best is some(best)
@@ -59,6 +64,19 @@ pub fn Desk.restore(take puzzle: Puzzle, page: Page) -> Desk? {
     best: page.best,
     has_seen_answer: page.has_seen_answer,
     draft: Draft { plan: page.plan },
+  }
+}
+
+spec fn makes_sense(page: Page, today: Day) -> Bool {
+  seats_only_travelers(page.plan, today)
+    and if page.best is some(best) {
+      seats_only_travelers(best.plan, today) and best.is_earned(today)
+    }
+}
+
+spec fn seats_only_travelers(draft: Plan, today: Day) -> Bool {
+  every leg in draft.pelican.legs + draft.tern.legs {
+    every id in leg.riders { id < today.parties.size }
   }
 }
 

@@ -9,6 +9,8 @@ pub data Logbook { open_day: DayNumber = 1, pages: Map<DayNumber, Page> = Map() 
 
 pub Logbook is Bytes { is_saved = true }
 
+pub fn Logbook.page_for(self, number: DayNumber) -> Page { @pages.get(number) else Page {} }
+
 pub port Storage {
   save(book: Logbook) keeps within forever -> saved | failed
 }
@@ -39,3 +41,5 @@ pub fn decode(contents: [u8]) -> Logbook {
   if crc.crc32(0, body) != checksum { fail Refusal.damaged }
   bytes.try_decode<Logbook>(body) else fail Refusal.damaged
 }
+
+claim every book: Logbook { decode(encode(book)) == book }

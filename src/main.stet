@@ -53,6 +53,9 @@ fn play(path: Path, day: DayNumber?) -> u8 {
 }
 
 pub fn main() -> u8 {
+  // No file is removed or written in place, so a save that's cut short can't damage one.
+  claim never uses files except [files.read, io.save, io.lock]
+
   options = cli.read<Options>("island-hopper") catch e { return cli.report(e) }
   path = options.logbook?.path()
     else settings.path("HOME/.island-hopper")

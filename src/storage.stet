@@ -42,6 +42,8 @@ pub fn LogbookFile.read(self) -> Logbook {
 pub LogbookFile is Storage {
   // A signal mustn't cancel the save of a change that's about to be shown.
   fn save(self, book: Logbook) -> Storage.save {
+    claim if result is :saved { io.save returned _ }
+
     as_cleanup(() => io.save(@path, logbook.encode(book))) catch _ { return :failed }
     :saved
   }
