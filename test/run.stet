@@ -8,12 +8,14 @@ import extra/tui
 // Plays the program's output on `screen`, which is a terminal emulator, until that shows `text`.
 fn wait_for(terminal: net.Conn, edit screen: tui.Pane, text: Str) {
   while not screen.frame(0).text().contains(text) {
-    output = tasks.limit_waits(10s, () => terminal.next()) catch _ { none }
+    // Each of hundreds of keys that are typed at once is synced to disk before the next frame.
+    output = tasks.limit_waits(60s, () => terminal.next()) catch _ { none }
     _ = screen.push(output else panic("it didn't show {text}, but {screen.frame(0).text()}"))
   }
 }
 
-fn main() {
+// Every run keeps the same logbook.
+fn start() -> exec.Child {
   program = settings.text("PROGRAM") else panic("PROGRAM isn't set")
   options = exec.Start {
     input: :terminal,
@@ -24,6 +26,11 @@ fn main() {
   }
 
   :started(child) = exec.start("{program} --logbook year", options) else panic("it didn't start")
+  child
+}
+
+fn play_a_year_until_killed() {
+  child = start()
   terminal = Exec.stream(child, :input) else panic("it has no terminal")
   var screen = tui.Pane.new(80, 24, 0)
   wait_for(terminal, edit screen, "First rounds")
@@ -42,6 +49,31 @@ fn main() {
   terminal.add("n".repeat(38).bytes)
   wait_for(terminal, edit screen, "Day 40: End of term")
   wait_for(terminal, edit screen, "9 Alleyne   ×1  95 E→G  15:30")
+
+  // This fills the logbook, with a best and an answer for each of the other days.
+  terminal.add("p".repeat(37).bytes)
+  for number in 3..=365 {
+    wait_for(terminal, edit screen, "Day {number}:")
+    terminal.add("\r\rsn".bytes)
+  }
+
+  wait_for(terminal, edit screen, "First rounds ★★★")
+  _ = Exec.signal(child, :kill, false)
+  _ = exec.wait_for_end(child)
+}
+
+fn main() {
+  play_a_year_until_killed()
+
+  child = start()
+  terminal = Exec.stream(child, :input) else panic("it has no terminal")
+  var screen = tui.Pane.new(80, 24, 0)
+  wait_for(terminal, edit screen, "First rounds ★★★")
+  terminal.add("n".bytes)
+  wait_for(terminal, edit screen, "1 not there")
+  terminal.add("y".bytes)
+  wait_for(terminal, edit screen, "3 of 1095 stars")
+  wait_for(terminal, edit screen, "December  {"0*".repeat(31)}")
   terminal.add("q".bytes)
 
   // Read to the end, since it can't end while the terminal's buffer is full.
