@@ -49,6 +49,10 @@ None.
 - After a restart, or m, the selection is at Pelican's base.
 - A logbook is refused whole if any of it is damaged. That includes a best that its plan doesn't
   earn, and a rider who isn't traveling that day.
+- So that an altered logbook can't crash the game, one of over 8 MB is neither opened nor saved, and
+  a wait is at most a billion minutes. A full year takes under 100 KB.
+- A running game locks an empty FILE.lock beside its logbook, which stays there afterward. The game
+  won't start if it can't make that file. A link to a logbook counts as the same logbook.
 - A day that was never flown is untouched again once its board is empty.
 - A day can still earn more stars if it has fewer than three, and its answer hasn't been shown.
 - A day is the same for everyone, and day 1 follows day 365.

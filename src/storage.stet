@@ -9,6 +9,9 @@ pub type LogbookFile { path: Path, _lock: io.Lock }
 // A game that has just been killed may not have let go of the lock yet.
 const time_to_let_go = 250ms
 
+// A full year takes under 100 KB. With no bound, an altered logbook could use up the memory.
+const max_bytes = 8_000_000
+
 pub fn open(named: Path) -> LogbookFile {
   // A link and the file that it leads to have to share a lock.
   path = file_details.resolve_link(named)
@@ -36,15 +39,18 @@ fn open_if_there(path: Path) -> io.File? {
 // A missing file is a fresh year.
 pub fn LogbookFile.read(self) -> Logbook {
   file = open_if_there(@path) else return Logbook {}
-  logbook.decode(file.read_all())
+  logbook.decode(file.read_all(max_bytes))
 }
 
 pub LogbookFile is Storage {
-  // A signal mustn't cancel the save of a change that's about to be shown.
   fn save(self, book: Logbook) -> Storage.save {
     claim if result is :saved { io.save returned _ }
 
-    as_cleanup(() => io.save(@path, logbook.encode(book))) catch _ { return :failed }
+    contents = logbook.encode(book)
+    if contents.size > max_bytes { return :failed }  // The next game would refuse it.
+
+    // A signal mustn't cancel the save of a change that's about to be shown.
+    as_cleanup(() => io.save(@path, contents)) catch _ { return :failed }
     :saved
   }
 }

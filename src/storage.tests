@@ -1,4 +1,5 @@
 // These tests run whole games on a simulated machine, which has a disk.
+import system { FakeDisk }
 import extra/tui
 import server/scenarios {
   CommandResult, HostProcess, becomes_true, main_host, power_loss, read_file_bytes, run_command,
@@ -6,7 +7,7 @@ import server/scenarios {
 }
 import ./desk { Best, Page }
 import ./main
-import ./plan { Plan }
+import ./plan { Leg, Plan, Route }
 import ./player { Game, left, right, up }
 
 fn screen(game: HostProcess) -> Text {
@@ -65,6 +66,7 @@ test "a file that's damaged or isn't a logbook is refused, and left as it was" w
       ("hello".bytes, "it isn't a logbook"),
       ([], "it isn't a logbook"),
       (fresh[..fresh.size - 1], "it's damaged"),
+      (fresh + List.filled(max_bytes, u8(0)), "too large"),
       (logbook.encode(forged), "it's damaged"),
     ]
     for (contents, reason) in cases {
@@ -252,4 +254,17 @@ test "whatever fails during a save, the next game has all that was shown as save
     quit(start())
     expect possible.has(read_file_bytes("year"))
   })
+}
+
+test "a logbook too large to open is never saved"
+    with Fs, Disk, FileInfo, FileControl = FakeDisk.new() {
+  var huge = Logbook {}
+  legs: List<Leg> = [Leg { to: :galleon, riders: List.filled(max_bytes, Size(0)) }]
+  huge.pages[1] = Page { plan: Plan { pelican: Route { legs } } }
+  file = open("year")
+  with Storage = file {
+    expect Storage.save(Logbook { open_day: 2 }) is :saved and Storage.save(huge) is :failed
+  }
+
+  expect file.read() == Logbook { open_day: 2 }
 }
