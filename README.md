@@ -17,8 +17,9 @@ Then fly the day, and score for everyone who is home before the unlit strips clo
 It needs a UTF-8 terminal of at least 80 by 24.
 
     stet build
-    tmp/main             # three days of lessons come first
-    tmp/main --day 40    # any day from 1 to 365
+    tmp/main                  # the day last open; three days of lessons come first
+    tmp/main --day 40         # any day from 1 to 365
+    tmp/main --logbook FILE   # keep the year there, in place of ~/.island-hopper
 
 | Key | What it does |
 |-|-|
@@ -38,7 +39,17 @@ It needs a UTF-8 terminal of at least 80 by 24.
 
 To win the first day, type `b1a2`, →, `h3g4` and Enter. To have a party change planes, seat it on a
 flight of each. A person who gets home scores 10, and a parcel 5. Every day can be won outright, and
-once you've flown it, `s` shows one way. Nothing is saved when you quit.
+once you've flown it, `s` shows one way.
+
+## The logbook
+Each change is saved as you make it, so you can quit, press Ctrl-C or be cut off at any time. For
+each day, the logbook keeps the plan on the board, your best points with the first plan that earned
+them, and whether you've seen the answer. Undo doesn't reach into earlier runs.
+
+A missing file starts a fresh year. The game won't start, and leaves the file alone, if it's
+unreadable, damaged, not a logbook, in a missing folder or in use by another game. If a save fails,
+the screen says "Not saved" and you can play on. Each change tries again, and so does `q`, which
+asks before it loses anything.
 
 ## What's proved
 Only a cleared plan can be flown or scored. For any day and any plan that's cleared:
@@ -73,7 +84,16 @@ For any plan at all:
 - Seating a party takes it as far as its home, or for one flight if its home isn't ahead. Letting it
   off ends that ride. Neither changes a stop, a wait or anyone else's seat.
 - A day's best score is raised only by flying a cleared plan, never drops, and stays as it is once
-  the answer has been shown.
+  the answer has been shown. It's always the score of the kept plan, which is cleared, and which
+  only a higher score replaces.
+
+For the logbook:
+- What's written holds the open day, and every day's plan, best and whether its answer was seen. Its
+  bytes read back the same, and a game that starts from it has just those. Opening another day
+  changes none of them. That the game accepts every logbook that it wrote is only tested.
+- A day's page is checked as it's read, and is accepted exactly if its riders are that day's
+  travelers and its best plan is cleared for just its best points.
+- The game writes only by replacing a whole file, and a save reports success only if that worked.
 
 The proofs take the tables of islands and planes as given. They're about the values that the game
 works out, and stop short of reading keys and drawing screens. They don't rule out a panic.
@@ -93,6 +113,13 @@ works out, and stop short of reading keys and drawing screens. They don't rule o
   times, fuel and points of thousands of plans.
 - **Keys, undo, where a wait goes when its stop moves, keeping each day's stars** as the days turn,
   **and asking before you quit** are tested, mostly with drawn keys and routes.
+- **That each change is saved before it's shown** is tested with drawn keys, and on a simulated
+  machine with kills, power cuts and a failing disk partway through saves. The refusals to start,
+  and keeping a second game out, are tested there too.
+- **That no logbook crashes the game** is tested by altering each byte of one, with and without
+  mending its checksum, and with drawn plans. The checksum is against damage, and not cheating.
+- **The year's** marks, totals and keys have examples, and all 365 dates are compared with the
+  standard library's.
 
 The rules are in src/fuel.stet, timetable.stet, journeys.stet, clearance.stet, score.stet and
-plan.stet, and the model is in src/model.tests.
+plan.stet, and the model is in src/model.tests. The logbook is in src/logbook.stet and storage.stet.
