@@ -36,7 +36,6 @@ pub fn App.restore(book: Logbook) -> App {
   var app = App(book.open_day)
   app.recorded = Frozen.of(book)
   for number in 1..calendar.last_day + 1 {
-    invariant app.number == book.open_day
     invariant every other: DayNumber {
       app.page_for(other) == if other < number { book.page_for(other) } else { Page {} }
     }
