@@ -93,7 +93,7 @@ For the logbook:
   changes none of them. That the game accepts every logbook that it wrote is only tested.
 - A day's page is checked as it's read, and is accepted exactly if its riders are that day's
   travelers and its best plan is cleared for just its best points.
-- The game writes only by replacing a whole file, and a save reports success only if that worked.
+- The file is only ever replaced whole, and a save reports success only if that worked.
 
 The proofs take the tables of islands and planes as given. They're about the values that the game
 works out, and stop short of reading keys and drawing screens. They don't rule out a panic.
