@@ -1,7 +1,12 @@
 # Notes
 
 ## Open questions
-None.
+- What should w do if no one wait suits all of a flight's riders? Holding it for one party can take
+  it past another's flight on the other plane. For now it waits for the last to come, and the other
+  party is marked until that flight is held too.
+- Should w wait for a party whose flight on the other plane leaves before the party is ready? No wait
+  at this stop would clear its mark, so for now w passes over it, and the game advises letting it off
+  the other plane first.
 
 ## Rules that must always hold
 1. No plane takes off overweight: its fuel, people and parcels fit what that runway allows.
@@ -17,6 +22,11 @@ None.
 9. A day's best is always the score of its kept plan, which keeps every rule of flying. No logbook,
    however altered, crashes the game or gets a faulty plan flown.
 10. Restarting never lowers a best, and never lets a day earn more once its answer was shown.
+11. After w, everyone that it waited for makes that flight, and a minute's less waiting would leave
+    one of them behind.
+12. A logbook that an earlier version saved opens with every plan and best as it was.
+13. The game touches no file but its logbook and the lock. A save goes by way of a hidden file beside
+    the logbook.
 
 ## Other rules
 - Someone who lands at a lit airport after sunset is shown as home after dark, and scores nothing.
@@ -29,7 +39,13 @@ None.
 - A party can change planes in one minute, but not in none. Some aren't ready when the day opens.
 - Each flight is judged as if its riders made their other flights. So one wrong seat can mark a
   party's other flights too, and mending it clears them.
-- The game advises waiting for the other plane only if the party can really come on it.
+- The game advises waiting for the other plane, and w waits for it, only if the party can really come
+  on it. Advice to wait names w.
+- w replaces the selected flight's wait with the shortest that gets its riders aboard, which may be
+  none. It passes over a rider whom no wait there would get aboard, who stays seated.
+- w changes no stop, seat or other wait, and is one change to undo. At a base, or if the wait is
+  already right, it does nothing. The wait doesn't adjust itself afterward.
+- + and - step five minutes from whatever the wait is, and - removes a wait of under five.
 - A parcel is a party that needs no seat. Each plane has one runway that it can't use.
 - A strip is closed in the minute of sunset itself, and getting home in that minute is too late.
   Lit airports never close.
@@ -56,6 +72,7 @@ None.
 - A day that was never flown is untouched again once its board is empty.
 - A day can still earn more stars if it has fewer than three, and its answer hasn't been shown.
 - A day is the same for everyone, and day 1 follows day 365.
-- A day's answer waits no longer than it has to, and on a made-up day it has a change of plane.
+- A day's answer waits in five-minute steps, and no more of them than it has to. On a made-up day it
+  has a change of plane.
 - The radio brings a party home only on the landing that ends its day there, and says so if that's
   after dark.
