@@ -1,3 +1,4 @@
+import codec
 import ./desk { Best }
 import ./fixtures { leg, route }
 import ./islands { Island }
@@ -30,6 +31,41 @@ test "a logbook brings back the open day, and each day's plan, best and answer" 
   expect game.press("").contains("Day 2:") and game.press("").contains("waits 5 min at Conch Cay")
   expect game.press("p\r\r").contains("these stars aren't kept")
   expect game.press("\rm").contains("★★☆") and game.press("").contains("50 of 65 points")
+}
+
+// The built game saved this before it had the w key. Players have such files, so leave it as it is.
+const saved_before_w = """
+  49736c616e6420486f7070657220446179206c6f67626f6f6b0aef8c96e0822f3e47d86601833814d97015b582d97053
+  db82393fa48381412fa203610a2bb68ec5c0144a410000c0961741010081412f60183282393fa48381412fa203610a2b
+  b68ec5c0144a410000c0961741010081412fa203610a2bb68ec5c00524410200c00ca74103000102833814d97015b5e0
+  82393fa48381412fa303610a2bb68ec5c0144a4000c02ecf410000c096174201000581412f600003833814d97015b582
+  d97053db82393fa48381412fa303610a2bb68ec5c02ecf410200c096174000c00ca741030581412f60184182393fa483
+  81412fa103610a2bb68ec5c00ca741030f81412f600003
+  """
+
+test "a logbook from before w opens with every plan and best as it was" {
+  game = Game.load(codec.from_hex(saved_before_w.replace("\n", "")) else panic("it's in hex"))
+  var expected = Logbook { open_day: 3 }
+  expected.pages[1] = Page {
+    plan: calendar.puzzle_for(1).answer,
+    best: Best { points: 50, plan: by_pelican([leg(:bellerive, [0]), leg(:anselm, [1])]) },
+    has_seen_answer: true,
+  }
+
+  expected.pages[2] = Page {
+    plan: by_pelican([leg(:bellerive), leg(:conch_cay, [0]), leg(:anselm, [1, 0], 5)]),
+  }
+
+  // One of these waits is too short, and the other is a minute longer than w would make it.
+  expected.pages[3] = Page {
+    plan: by_pelican([leg(:galleon, [3], 15)]),
+    best: Best {
+      points: 65,
+      plan: by_pelican([leg(:conch_cay, [2]), leg(:anselm), leg(:galleon, [3], 5)]),
+    },
+  }
+
+  expect game.app.logbook() == expected
 }
 
 test "a day that was only opened has no page" {
