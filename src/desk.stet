@@ -178,18 +178,23 @@ pub fn Desk.toggle_party(edit self, id: PartyId) {
   }
 }
 
+fn Desk.wait(self, at: Size) -> Wait { @plan().route(@plane()).legs[at].wait }
+
+fn Desk.set_wait(edit self, at: Size, wait: Wait) {
+  if wait == @wait(at) { return }
+  @remember()
+  @draft.plan.route(@plane()).legs[at].wait = wait
+}
+
 pub fn Desk.wait_longer(edit self) {
   at = @selected_leg() else return
-  longer = Wait.of(@plan().route(@plane()).legs[at].wait + wait_step) else return
-  @remember()
-  @draft.plan.route(@plane()).legs[at].wait = longer
+  longer = Wait.of(@wait(at) + wait_step) else return
+  @set_wait(at, longer)
 }
 
 pub fn Desk.wait_less(edit self) {
   at = @selected_leg() else return
-  if @plan().route(@plane()).legs[at].wait < wait_step { return }
-  @remember()
-  @draft.plan.route(@plane()).legs[at].wait -= wait_step
+  @set_wait(at, max(@wait(at) - wait_step, 0))
 }
 
 pub fn Desk.start_over(edit self) {

@@ -92,6 +92,17 @@ test "each key edits the selected flight, wherever that is in a route" {
   }
 }
 
+test "+ and - step five minutes from any wait, and - removes one that's shorter" {
+  (wait, key, expected) = each((4, "+", 9), (9, "-", 4), (5, "-", 0), (4, "-", 0), (1, "-", 0))
+  var game = Game(1)
+  _ = game.press("b")
+  game.app.desk.set_wait(0, wait)
+  _ = game.press(key)
+  expect game.app.desk.wait(0) == expected
+  _ = game.press("u")
+  expect game.app.desk.wait(0) == wait
+}
+
 fn Desk.flights_from(self, from: Island, to: Island) -> List<Flight> {
   @timetable().flown_by(@plane()).filter(flight => flight.from == from and flight.to == to)
 }
