@@ -1,6 +1,7 @@
 // One day's planning: the player's draft, the stop that she has selected, and her changes to it.
 import ./clearance { Cleared }
 import ./day { Day, PartyId }
+import ./hold { Hold }
 import ./islands { Island }
 import ./plan { Plan, Wait, wait_step }
 import ./planes { Plane }
@@ -195,6 +196,15 @@ pub fn Desk.wait_longer(edit self) {
 pub fn Desk.wait_less(edit self) {
   at = @selected_leg() else return
   @set_wait(at, max(@wait(at) - wait_step, 0))
+}
+
+pub fn Desk.selected_hold(self) -> Hold? {
+  Hold { day: @day(), plan: @plan(), plane: @plane(), at: try @selected_leg() }
+}
+
+pub fn Desk.wait_for_riders(edit self) {
+  held = @selected_hold() else return
+  @set_wait(held.at, held.shortest_wait())
 }
 
 pub fn Desk.start_over(edit self) {

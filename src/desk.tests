@@ -16,6 +16,7 @@ table Edit  | keys: Str {
   later     | "]"
   hold      | "+"
   release   | "-"
+  wait      | "w"
 }
 
 table Arrow  | keys: Str {

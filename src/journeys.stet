@@ -106,6 +106,18 @@ pub fn miss(flight: Flight, party: Party, id: PartyId, flights: [Flight]) -> Mis
   none
 }
 
+// The flights that really bring the party to the island that this one leaves, however long it's
+// held there. So the party makes each of them, and all of its flights before that.
+pub fn feeders(flight: Flight, party: Party, id: PartyId, flights: [Flight]) -> List<Flight> {
+  // Holding this flight holds its plane's later ones too.
+  rides = flights.filter(other => {
+    other.carries(id) and (other.plane != flight.plane or other.leaves < flight.leaves)
+  })
+
+  missed = rides.filter(ride => miss(ride, party, id, rides) is not none)
+  rides.filter(ride => ride.to == flight.from and missed.all(other => other.leaves > ride.lands))
+}
+
 pub spec fn misses_nothing(party: Party, id: PartyId, flights: [Flight]) -> Bool {
   every flight in flights {
     if flight.carries(id) { miss(flight, party, id, flights) is none }

@@ -114,7 +114,7 @@ test "a rider who isn't traveling that day is refused" {
 
 // Edits and flies the plan and the best, and visits every screen.
 fn Game.tour(edit self) {
-  for keys in [down, "+", "-", "1", "]", "x", "uuuuu\r", "\r", "\rm\r", "\r", "y", "\r"] {
+  for keys in [down, "+", "-", "1", "w", "]", "x", "uuuuuu\r", "\r", "\rm\r", "\r", "y", "\r"] {
     _ = @press(keys)
   }
 }

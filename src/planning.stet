@@ -138,6 +138,7 @@ fn edit_keys(edit desk: Desk) {
   if ui.is_pressed(:char(']')) { desk.move_stop_later() }
   if ui.is_pressed(:char('+')) or ui.is_pressed(:char('=')) { desk.wait_longer() }
   if ui.is_pressed(:char('-')) { desk.wait_less() }
+  if ui.is_pressed(:char('w')) { desk.wait_for_riders() }
   if ui.is_pressed(:char('u')) { desk.undo() }
   if ui.is_pressed(:char('r')) { desk.start_over() }
   if ui.is_pressed(:char('m')) { desk.bring_back_best() }

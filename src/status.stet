@@ -65,21 +65,10 @@ fn explain(today: Day, flights: [Flight], flight: Flight, fault: Fault) -> Text 
   }
 }
 
-// The other plane's flight that brings the party here too late, if waiting for it would help.
-fn late_feeder(party: Party, id: PartyId, flights: [Flight], flight: Flight) -> Flight? {
-  // Holding this flight holds its plane's later ones too.
-  rides = flights.filter(other => {
-    other.carries(id) and (other.plane != flight.plane or other.leaves < flight.leaves)
-  })
-
-  feeder = try rides.first_where(ride => ride.to == flight.from and ride.lands >= flight.leaves)
-  on_the_way = rides.filter(ride => ride.leaves <= feeder.lands)
-  if on_the_way.all(ride => journeys.miss(ride, party, id, rides) is none) { feeder } else { none }
-}
-
 fn excuse(party: Party, id: PartyId, miss: Miss, flights: [Flight], flight: Flight) -> Text {
   // If the other plane brings them here too late, that says more than where they are meanwhile.
-  if late_feeder(party, id, flights, flight) is some(late) {
+  feeders = journeys.feeders(flight, party, id, flights)
+  if feeders.first_where(feeder => feeder.lands >= flight.leaves) is some(late) {
     return "won't land at {flight.from.title} until {clock(late.lands)}. Press + to leave after that."
   }
 

@@ -157,6 +157,20 @@ test "the best plan outlasts a worse one and a restart" with scenarios {
   })
 }
 
+test "a best plan keeps the wait that w gave it, to the minute" with scenarios {
+  scenarios.run(main.main, autostart: false, () => {
+    first = start("--logbook year --day 3")
+    press(first, "c3ag4w\r\r", "★☆☆  65 of 115 points")
+    press(first, "\rr", " 0 of 115 points")
+    quit(first)
+
+    game = start()
+    expect screen(game).contains("A change of plane ★☆☆") and not screen(game).contains("kg free")
+    press(game, "m", "65 of 115 points")
+    expect screen(game).contains("waits 4 min at Anselm") and screen(game).count("kg free") == 3
+  })
+}
+
 test "killing the game doesn't make it forget that the answer was shown" with scenarios {
   scenarios.run(main.main, autostart: false, () => {
     first = start()

@@ -180,7 +180,7 @@ test "a plane can fly on between lit airports after the sun has set" {
 
 test "u takes back each kind of change" {
   keys = "cba{up}2+"
-  expect screen_after(2, keys + each("g", "x", "[", "]", "1", "2", "+", "-", "r") + "u")
+  expect screen_after(2, keys + each("g", "x", "[", "]", "1", "2", "+", "-", "w", "r") + "u")
     == screen_after(2, keys)
 }
 
@@ -343,6 +343,7 @@ const all_keys: List<Text> = [
   "]",
   "+",
   "-",
+  "w",
   "u",
   "r",
   "\t",

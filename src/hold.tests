@@ -1,0 +1,78 @@
+import ./player { Game, down, left, right, screen_after, up }
+
+fn Game.expect_after(edit self, keys: Str, texts: [Str]) {
+  screen = @press(keys)
+  for text in texts { expect screen.contains(text) }
+}
+
+test "w waits until a party is ready, as one change that u undoes" {
+  var game = Game(3)
+  game.expect_after("g4w", ["waits 70 min at Anselm", "17:10 A→G 17:47", "60 of 115 points"])
+  game.expect_after("wu", ["16:00 A→G 16:37", "1 flight grounded"])
+}
+
+test "w waits to the minute, and + and - step from there" {
+  var game = Game(3)
+  game.expect_after("c3ag4w", [
+    "16:00 A→C", "16:33 C→A", "waits 4 min", "17:10 A→G 17:47", "65 of 115 points",
+  ])
+  game.expect_after("+", ["waits 9 min", "A→G 17:52", "too late", " 5 of 115 points"])
+  game.expect_after("-", ["waits 4 min"])
+  game.expect_after("-", ["17:06 A→G", "1 flight grounded"])
+  game.expect_after("-u", ["waits 4 min"])
+}
+
+test "a wait doesn't adjust itself, and w removes it once it isn't needed" {
+  var game = Game(3)
+  game.expect_after("c3ag4w{up}{up}+", ["waits 4 min", "17:15 A→G", " 5 of 115 points"])
+  game.expect_after("{down}{down}w", ["waits 5 min", "17:11 A→G 17:48", "65 of 115 points"])
+  expect game.press("").count("waits") == 1
+}
+
+test "w shortens a wait that's too long" {
+  expect screen_after(3, "c3ag4+++w") == screen_after(3, "c3ag4w")
+}
+
+test "w does nothing at a base, and removes a wait for nobody" {
+  var game = Game(1)
+  game.expect_after("b1a2{up}+++{up}", ["waits 15 min", "30 of 65 points"])
+  expect game.press("") == game.press("w")
+  game.expect_after("{down}w", ["16:45 A→B", "17:16 B→A", "50 of 65 points"])
+  game.expect_after("uu", ["waits 10 min"])
+}
+
+test "w passes over a rider whom nothing brings to the island" {
+  var game = Game(3)
+  game.expect_after("g41w", ["waits 70 min", "└ 1 Marchand 4 Steel band", "1 not there"])
+}
+
+test "w leaves a minute after the other plane lands, unless another rider comes later" {
+  var game = Game(3)
+  game.expect_after("ca1{right}af1w", ["waits 18 min at Anselm", "16:57 A→F", "20 of 115 points"])
+  game.expect_after("4w", ["waits 31 min at Anselm", "17:10 A→F"])
+}
+
+test "w doesn't wait for a flight that the party can't be on" {
+  // Each party is seated by mistake on Tern's flight from Galleon.
+  expect not screen_after(1, "b1{right}a1{left}w").contains("waits")
+  expect not screen_after(3, "g1{right}a1{left}w").contains("waits")
+  expect screen_after(3, "g4{right}a4{left}w").contains("▸17:10 A→G")
+}
+
+test "w doesn't wait for its own plane's later flight" {
+  expect not screen_after(3, "ca1{up}1w").contains("waits")
+}
+
+test "w waits for a rider to come back, if it's away when another is ready" {
+  // Tern takes the ice to Esperance and back, from 16:39 to 17:25.
+  var game = Game(3)
+  game.expect_after("{right}ae3a3{left}g3w", ["▸16:00 A→G"])
+  game.expect_after("4w", ["E→A 17:25", "▸17:26 A→G", " 0 of 115 points"])
+}
+
+test "if no one wait suits every rider, w waits for the last to come" {
+  // The ice changes planes at Esperance, where Tern leaves before Steel band is ready.
+  var game = Game(3)
+  game.expect_after("{right}eg3{left}e34w", ["▸17:10 A→E 17:32", "3 not there"])
+  game.expect_after("{right}w", ["▸17:33 E→G", " 0 of 115 points"])
+}
