@@ -198,8 +198,12 @@ pub fn Desk.wait_less(edit self) {
   @set_wait(at, max(@wait(at) - wait_step, 0))
 }
 
-pub fn Desk.selected_hold(self) -> Hold? {
+fn Desk.selected_hold(self) -> Hold? {
   Hold { day: @day(), plan: @plan(), plane: @plane(), at: try @selected_leg() }
+}
+
+pub fn Desk.can_wait_for(self, id: PartyId) -> Bool {
+  @selected_hold() is some(held) and not held.waits_for(id).is_empty()
 }
 
 pub fn Desk.wait_for_riders(edit self) {

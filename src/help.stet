@@ -20,7 +20,7 @@ const keys: List<(Text, Text)> = [
   ("1 to 9", "seat that party as far as its home, or let it off"),
   ("x", "remove the stop"),
   ("[ ]", "move the stop earlier or later"),
-  ("+ -", "hold the flight 5 minutes more or less"),
+  ("w + -", "hold the flight for its riders, or 5 minutes more or less"),
   ("u r m", "undo, start the day over, or bring back your best plan"),
   ("Tab", "swap the chart for the runways' limits and flying times"),
   ("Enter", "fly the day, or go to the first flight that's grounded"),

@@ -55,7 +55,7 @@ pub fn change_of_plane() -> Puzzle {
   Puzzle {
     title: "A change of plane",
     brief: "Only Pelican can use Conch Cay and only Tern can use Frigate, so party 1 must "
-      + "change planes. Press + to hold a flight until its riders are there.",
+      + "change planes. Press w to hold a flight until its riders are there.",
     day: day_of(opens, at(17, 50), [
       party("Marchand", 2, 170, :conch_cay, :frigate, opens),
       party("Joseph", 3, 260, :galleon, :anselm, opens),

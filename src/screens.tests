@@ -218,7 +218,7 @@ test "she's told to wait for the other plane just when that gets the party aboar
 
     while desk.selected_flight() is some(held) and held.leaves <= late.lands { desk.wait_longer() }
     if really_boards(desk.day(), desk.plan(), flight.plane, desk.selected(flight.plane) - 1, id) {
-      expect line.contains("won't land at {flight.from.title} until {clock(late.lands)}. Press +")
+      expect line.contains("won't land at {flight.from.title} until {clock(late.lands)}. Press w")
       helps += 1
     } else {
       expect not line.contains("won't land")

@@ -1,7 +1,7 @@
 // Two lines that explain the selected flight: its load or its fault, and then its fuel.
 import extra/tui { Run }
 import ./clearance { Fault }
-import ./day { Day, Party, PartyId, clock }
+import ./day { Day, PartyId, clock }
 import ./desk { Desk }
 import ./journeys { Miss }
 import ./look { run }
@@ -12,7 +12,7 @@ pub fn lines(desk: Desk) -> [Run; 2] {
   flight = desk.selected_flight() else return base_lines(desk)
   flights = desk.timetable().flights()
   first = if clearance.fault(desk.day(), flights, flight) is some(fault) {
-    run(explain(desk.day(), flights, flight, fault), look.bad)
+    run(explain(desk, flights, flight, fault), look.bad)
   } else {
     run(load_line(desk.day(), flight))
   }
@@ -48,8 +48,8 @@ fn fuel_line(flight: Flight) -> Text {
   "Fuel {flight.fuel} kg = {flight.burn()} for this flight{onward} + {flight.plane.reserve()} reserve."
 }
 
-fn explain(today: Day, flights: [Flight], flight: Flight, fault: Fault) -> Text {
-  plane = flight.plane
+fn explain(desk: Desk, flights: [Flight], flight: Flight, fault: Fault) -> Text {
+  (today, plane) = (desk.day(), flight.plane)
   match fault {
     :goes_nowhere => "{plane.title} is already at {flight.to.title}. Press x to remove this stop."
     :unusable_runway(island) =>
@@ -58,24 +58,25 @@ fn explain(today: Day, flights: [Flight], flight: Flight, fault: Fault) -> Text 
     :tank_too_small => "The next pump is too far: {plane.title}'s tank holds {plane.tank} kg."
     :too_few_seats => "{clearance.seats_taken(today, flight)} people don't fit in {plane.seats} seats, and a party can't be split."
     :overweight(excess) => "{excess} kg overweight: {weights(today, flight)}."
-    :missed(id, miss) => {
-      party = today.parties[id]
-      "{party.name} {excuse(party, id, miss, flights, flight)}"
-    }
+    :missed(id, miss) => "{today.parties[id].name} {excuse(desk, id, miss, flights, flight)}"
   }
 }
 
-fn excuse(party: Party, id: PartyId, miss: Miss, flights: [Flight], flight: Flight) -> Text {
+fn excuse(desk: Desk, id: PartyId, miss: Miss, flights: [Flight], flight: Flight) -> Text {
   // If the other plane brings them here too late, that says more than where they are meanwhile.
-  feeders = journeys.feeders(flight, party, id, flights)
+  feeders = journeys.feeders(flight, desk.day().parties[id], id, flights)
   if feeders.first_where(feeder => feeder.lands >= flight.leaves) is some(late) {
-    return "won't land at {flight.from.title} until {clock(late.lands)}. Press + to leave after that."
+    return "won't land at {flight.from.title} until {clock(late.lands)}. Press w to leave after that."
   }
 
   match miss {
     :elsewhere(island) =>
       "will be at {island.title}, and this flight leaves from {flight.from.title}."
-    :not_ready(time) => "won't be ready until {clock(time)}. Press + to wait."
+    :not_ready(time) if desk.can_wait_for(id) =>
+      "won't be ready until {clock(time)}. Press w to wait."
+    // By then, they're seated on a flight of the other plane that has left.
+    :not_ready(time) =>
+      "won't be ready until {clock(time)}. Let them off {flight.plane.other().title}, then press w."
     :in_the_air(until) => "will be on another flight until {clock(until)}."
   }
 }

@@ -100,8 +100,8 @@ test "each fault is explained" {
     (3, "{right}ag4", "6 people don't fit in 5 seats, and a party can't be split."),
     (2, "bca{up}1", "44 kg overweight: 430 kg + 234 fuel, and Bellerive allows 620."),
     (1, "b2", "Okoro will be at Bellerive, and this flight leaves from Anselm."),
-    (3, "g4", "Steel band won't be ready until 17:10. Press + to wait."),
-    (3, "ca1{right}af1", "Marchand won't land at Anselm until 16:56. Press + to leave after that."),
+    (3, "g4", "Steel band won't be ready until 17:10. Press w to wait."),
+    (3, "ca1{right}af1", "Marchand won't land at Anselm until 16:56. Press w to leave after that."),
     (1, "b1{right}h1", "Baptiste will be on another flight until 17:06."),
   )
   expect screen_after(number, keys).contains(explanation)
@@ -111,9 +111,18 @@ test "she isn't told to wait for a flight that the party can't be on" {
   // Each party starts at Anselm, and is also seated by mistake on Tern's flight from Galleon.
   (number, keys, explanation) = each(
     (1, "b1{right}a1\r", "Baptiste will be on another flight until 17:14."),
-    (3, "g4{right}a4+\r", "Steel band won't be ready until 17:10. Press + to wait."),
+    (3, "g4{right}a4+\r", "Steel band won't be ready until 17:10. Press w to wait."),
   )
   expect screen_after(number, keys).contains(explanation)
+}
+
+test "if w alone wouldn't get a party aboard, she's told what to do first" {
+  // Tern would leave Galleon with Steel band before they're ready at Anselm.
+  var game = Game(3)
+  advised = game.press("{right}h4+{left}g4")
+  expect advised.contains("Steel band won't be ready until 17:10. Let them off Tern, then press w.")
+  expect game.press("w") == advised
+  expect game.press("{right}4{left}w").contains("60 of 115 points")
 }
 
 test "Tab swaps the chart and the airfields, and a wide terminal has both" {
@@ -247,6 +256,7 @@ test "neither r nor s touches the best plan" {
 test "? shows all of the rules and keys, and goes back" {
   screen = screen_after(1, "b?")
   expect screen.contains("the weight that a runway allows.") and screen.contains("q         quit")
+  expect screen.contains("w + -     hold the flight for its riders, or 5 minutes more or less")
   expect screen.contains("u r m     undo, start the day over, or bring back your best plan")
   expect not screen.contains("…")
   expect screen_after(1, "b?" + each("?", "\r")) == screen_after(1, "b")
@@ -255,6 +265,10 @@ test "? shows all of the rules and keys, and goes back" {
 test "a day's advice stays until the flights need its rows" {
   expect screen_after(1, first_rounds).contains("press Enter to fly the day.")
   expect not screen_after(1, "ea".repeat(4)).contains("Press b to send")
+}
+
+test "the third day's advice names w" {
+  expect screen_after(3, "").contains("Press w to hold a flight until its riders are there.")
 }
 
 test "q asks first if there's an unsaved plan, on this day or another" {
