@@ -1,4 +1,12 @@
+import random { Rng }
+import ./calendar
+import ./day { Party }
+import ./desk { Desk, Page }
+import ./fixtures
+import ./islands { Island }
+import ./model
 import ./player { Game, down, left, right, screen_after, up }
+import ./puzzle
 
 fn Game.expect_after(edit self, keys: Str, texts: [Str]) {
   screen = @press(keys)
@@ -75,4 +83,103 @@ test "if no one wait suits every rider, w waits for the last to come" {
   var game = Game(3)
   game.expect_after("{right}eg3{left}e34w", ["▸17:10 A→E 17:32", "3 not there"])
   game.expect_after("{right}w", ["▸17:33 E→G", " 0 of 115 points"])
+}
+
+// Three parties are seated at random, on routes among three islands so that they often meet.
+fn drawn_plan(edit rng: Rng) -> (Day, Plan) {
+  islands: List<Island> = [:anselm, :esperance, :diamant]
+  var today = fixtures.day_with([]), draft = Plan {}
+  for _ in 0..3 {
+    party = fixtures.party(1, 80, islands[rng.below(2)], :galleon)
+    today.parties.push(Party { ..party, ready: today.opens + max(0, rng.between(-60, 60)) })
+  }
+
+  for plane in Plane.all {
+    var here = 0
+    for _ in 0..rng.between(1, 3) {
+      here = (here + rng.between(1, 2)) % 3
+      ids: List<PartyId> = [0, 1, 2]
+      riders = ids.filter(_ => rng.chance(0.6))
+      draft.route(plane).legs.push(fixtures.leg(islands[here], riders, rng.below(20)))
+    }
+  }
+
+  (today, draft)
+}
+
+// No drawn route takes this long.
+const longest_try = 160
+
+// Each wait with which the model gets the party aboard.
+fn Hold.try_every_minute(self, id: PartyId) -> List<Wait> {
+  var held = copy @plan, waits = List<Wait>()
+  for wait in 0..longest_try {
+    held.route(@plane).legs[@at].wait = wait
+    if model.really_boards(@day, held, @plane, @at, id) { waits.push(wait) }
+  }
+
+  waits
+}
+
+// Whatever the wait, a rider misses some other flight. The model doesn't say where it is after
+// that.
+fn Hold.loses_a_rider(self) -> Bool {
+  var others = copy @plan
+  others.route(@plane).legs.truncate(@at)
+  flown = model.fly(@day, others)
+  @plan.route(@plane).legs[@at].riders.any(id => flown.travelers[id].has_missed)
+}
+
+test "w chooses the wait that the model finds by trying every minute" {
+  set_time_limit(120s)
+  var rng = random.new(1), seen = Set<Text>()
+  for _ in 0..10_000 {
+    (today, draft) = drawn_plan(edit rng)
+    plane = Plane.all[rng.below(2)]
+    at = rng.below(draft.route(plane).legs.size)
+    (held, riders) =
+      (Hold { day: today, plan: draft, plane, at }, draft.route(plane).legs[at].riders)
+    by_rider = riders.map(id => held.try_every_minute(id)).filter(waits => not waits.is_empty())
+    for_the_last = by_rider.map(waits => waits[0]).max() else 0
+
+    // It never leaves before a rider can come, and never waits a minute in which none does.
+    chosen = held.shortest_wait()
+    flight = held.timetable(chosen).flown_by(plane)[at]
+    expect chosen >= for_the_last
+    expect chosen == 0
+      or by_rider.any(waits => waits.has(chosen) and not waits.has(chosen - 1))
+      or riders.any(
+        id => today.parties[id].from == flight.from and today.parties[id].ready == flight.leaves
+      )
+    if held.loses_a_rider() { continue }
+
+    for_all = List.filled_by(longest_try, wait => by_rider.all(waits => waits.has(wait))).find(true)
+    expect chosen == (for_all else for_the_last)
+    seen.add(match for_all {
+      none => "no one wait suits all"
+      some(0) => "nobody to wait for"
+      some(wait) if wait == for_the_last => "the last comes"
+      some(_) => "one comes back"
+    })
+  }
+
+  expect seen.size == 4
+}
+
+test "every day is won by its answer's stops and seats, with w on each flight that's grounded" {
+  set_time_limit(120s)
+  for number in 1..=calendar.last_day {
+    set = calendar.puzzle_for(number)
+    var hurried = copy set.answer
+    for plane in Plane.all {
+      for edit leg in hurried.route(plane).legs { leg.wait = 0 }
+    }
+
+    var desk = Desk.restore(set, Page { plan: hurried }) else panic("the riders are the day's")
+    for _ in desk.timetable().flights() {
+      if desk.dispatch() is none { desk.wait_for_riders() }
+    }
+
+    expect puzzle.wins(set.day, desk.plan())
+  }
 }

@@ -3,7 +3,7 @@
 import random { Rng }
 import ./calendar
 import ./clearance
-import ./day { Day, Party }
+import ./day { Day, Party, PartyId }
 import ./islands { Island }
 import ./plan { Leg, Plan }
 import ./planes { Plane, allowance }
@@ -138,6 +138,19 @@ pub fn fly(today: Day, draft: Plan) -> Flown {
   }
 
   Flown { log: fleet[0].log + fleet[1].log, travelers, points }
+}
+
+// Whether the party gets onto this leg, and onto each of its flights before that.
+pub fn really_boards(today: Day, take draft: Plan, plane: Plane, at: Size, id: PartyId) -> Bool {
+  flights = fly(today, draft).log.map(entry => entry.flight)
+  leaves = flights.filter(flight => flight.plane == plane)[at].leaves
+  for each_plane in Plane.all {
+    for i, flight in flights.filter(flight => flight.plane == each_plane) {
+      if flight.leaves > leaves { draft.route(each_plane).legs[i].riders.clear() }
+    }
+  }
+
+  not fly(today, draft).travelers[id].has_missed
 }
 
 pub fn worth(party: Party) -> Int { max(5, 10 * Int(party.people)) }

@@ -4,8 +4,7 @@ import ./calendar
 import ./day { Day, Party, PartyId, clock }
 import ./desk { Desk }
 import ./islands { Island }
-import ./model { Entry, Flown, Traveler, worth }
-import ./plan { Plan }
+import ./model { Entry, Flown, Traveler, really_boards, worth }
 import ./planes { Plane, allowance }
 import ./player { Game, down, left, right, up }
 import ./status
@@ -165,19 +164,6 @@ test "the airfields give the time that a flight would take, and what each runway
   minutes = if to == from { "" } else { "{flight.lands - flight.leaves} " }
   services = (if to.sells_fuel { " fuel" } else { "" }) + if to.is_lit { " lit" } else { "" }
   expect row == (allowance(plane, to).map(limit => "{minutes}{limit}{services}") else "can't land")
-}
-
-// Whether the model gets the party onto this leg, and onto each of its flights before that.
-fn really_boards(today: Day, take draft: Plan, plane: Plane, at: Size, id: PartyId) -> Bool {
-  flights = model.fly(today, draft).log.map(entry => entry.flight)
-  leaves = flights.filter(flight => flight.plane == plane)[at].leaves
-  for each_plane in Plane.all {
-    for i, flight in flights.filter(flight => flight.plane == each_plane) {
-      if flight.leaves > leaves { draft.route(each_plane).legs[i].riders.clear() }
-    }
-  }
-
-  not model.fly(today, draft).travelers[id].has_missed
 }
 
 // One party is seated at random, on routes among four islands so that they often meet.
