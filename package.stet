@@ -4,6 +4,6 @@ stet 55 sha384:26ddffcae810c9e652173bd82c143449b901fbec22662ef3d37be99e9c436ea6b
 limits src/main.stet
   may run nothing
   // It edits only the logbook and FILE.lock beside it. But --logbook can be in any folder, and a
-  // limit can't name a file that's beside an option's.
+  // limit can't name a file that's beside an option's. So the claims in src/main.stet hold it to those.
   may edit anything
   only src/storage may use files

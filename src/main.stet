@@ -2,6 +2,7 @@
 //
 // Runs the game on the terminal until the player quits.
 import cli
+import file_details
 import io
 import screen_io { ScreenIo }
 import settings
@@ -53,9 +54,6 @@ fn play(path: Path, day: DayNumber?) -> u8 {
 }
 
 pub fn main() -> u8 {
-  // No file is removed or written in place, so a save that's cut short can't damage one.
-  claim never uses files except [files.read, io.save, io.lock]
-
   options = cli.read<Options>("island-hopper") catch e { return cli.report(e) }
   path = options.logbook?.path()
     else settings.path("HOME/.island-hopper")
@@ -69,3 +67,43 @@ pub fn main() -> u8 {
     }
   }
 }
+
+// package.stet can't limit the game to its logbook and the lock, so the rules below do. No file is
+// removed or written in place, so a save that's cut short can't damage one.
+claim never uses files except [
+  file_details.resolve_link,
+  file_details.open_regular_file,
+  io.File.read_exact,
+  io.File.read_all,
+  io.save,
+  io.lock,
+]
+
+// The logbook is the file that the player named, or else the one in her home folder.
+claim before file_details.resolve_link(named) {
+  any cli.read<Options>(_, _, _, _, _) returned options {
+    if options.logbook is some(file) {
+      named.bytes == file.path().bytes
+    } else {
+      is_the_usual_logbook(named)
+    }
+  }
+}
+
+spec fn is_the_usual_logbook(path: Path) -> Bool {
+  any settings.path(name) returned found {
+    name == "HOME/.island-hopper" and found is some(usual) and path.bytes == usual.bytes
+  }
+}
+
+claim before file_details.open_regular_file(path) { storage.is_the_logbook(path) }
+
+claim before io.lock(path, _, _) {
+  any file_details.resolve_link(_) returned book { path.bytes == lock_for(book).bytes }
+}
+
+// This is only for the claim, which can't write out a Path itself.
+fn lock_for(book: Path) -> Path { "{book}.lock" }
+
+// That method's own claim says which file it saves.
+claim never uses io.save except [storage.LogbookFile.save]

@@ -12,7 +12,14 @@ const time_to_let_go = 250ms
 // A full year takes under 100 KB. With no bound, an altered logbook could use up the memory.
 const max_bytes = 8_000_000
 
+// main.stet claims that only the logbook's name is ever resolved.
+pub spec fn is_the_logbook(path: Path) -> Bool {
+  any file_details.resolve_link(_) returned book { path.bytes == book.bytes }
+}
+
 pub fn open(named: Path) -> LogbookFile {
+  claim if succeeds { is_the_logbook(result.path) }
+
   // A link and the file that it leads to have to share a lock.
   path = file_details.resolve_link(named)
 
@@ -44,6 +51,7 @@ pub fn LogbookFile.read(self) -> Logbook {
 
 pub LogbookFile is Storage {
   fn save(self, book: Logbook) -> Storage.save {
+    claim before io.save(path, _, _) { path.bytes == @path.bytes }
     claim if result is :saved { io.save returned _ }
 
     contents = logbook.encode(book)

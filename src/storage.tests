@@ -57,6 +57,32 @@ test "the logbook is the file that's named, or else the one in the home folder" 
   })
 }
 
+test "a game leaves every file as it was, apart from its logbook and the lock" with scenarios {
+  (arguments, book) = each(
+    ("", "/home/ann/.island-hopper"),
+    ("--logbook papers/year", "papers/year"),
+    ("--logbook link", "papers/year"),
+  )
+  scenarios.run(main.main, autostart: false, settings: ["HOME=/home/ann"], () => {
+    for name in ["/home/ann/.island-hopper", "papers/year", "papers/year.bak", "year"] {
+      write_file(name, logbook.encode(Logbook {}))
+    }
+
+    main_host()
+      .run_function(() => file_details.make_symlink("papers/year", "link") catch e { panic("{e}") })
+    var expected = main_host().edit_disk(disk => copy disk.files), twin = Game(1)
+    keys = "b1+w\r\rsm??y\rn"
+    _ = twin.press(keys)
+    expected[book] = logbook.encode(twin.app.logbook())
+    expected["{book}.lock"] = []
+
+    game = start(arguments)
+    press(game, keys, "Day 2:")
+    quit(game)
+    expect main_host().edit_disk(disk => copy disk.files) == expected
+  })
+}
+
 test "a file that's damaged or isn't a logbook is refused, and left as it was" with scenarios {
   scenarios.run(main.main, autostart: false, () => {
     fresh = logbook.encode(Logbook {})
