@@ -3,7 +3,7 @@ import ./clearance { Cleared }
 import ./day { Day, PartyId }
 import ./hold { Hold }
 import ./islands { Island }
-import ./plan { Plan, Wait, wait_step }
+import ./plan { Leg, Plan, Wait, wait_step }
 import ./planes { Plane }
 import ./puzzle { Puzzle }
 import ./score { Stars }
@@ -207,6 +207,22 @@ pub fn Desk.can_wait_for(self, id: PartyId) -> Bool {
 }
 
 pub fn Desk.wait_for_riders(edit self) {
+  // Only the selected flight's wait changes.
+  claim every plane: Plane {
+    (before, after) = ((old @draft).plan.route(plane).legs, @plan().route(plane).legs)
+    after.size == before.size and every i, leg in before {
+      if plane == @plane() and i + 1 == @selected(plane) {
+        held = Hold { day: @day(), plan: (old @draft).plan, plane, at: i }
+        after[i] == Leg { ..leg, wait: held.shortest_wait() }
+      } else {
+        after[i] == leg
+      }
+    }
+  }
+
+  // It's one change to undo, or none.
+  claim @past.size == (old @past).size + if @draft == old @draft { 0 } else { 1 }
+
   held = @selected_hold() else return
   @set_wait(held.at, held.shortest_wait())
 }

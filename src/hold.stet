@@ -1,7 +1,7 @@
 // Works out how long a flight has to wait for its riders.
 import ./day { Day, PartyId }
 import ./journeys
-import ./plan { Plan, Wait }
+import ./plan { Plan, Route, Wait }
 import ./planes { Plane }
 import ./timetable { Flight, Timetable }
 
@@ -9,14 +9,31 @@ import ./timetable { Flight, Timetable }
 pub data Hold { day: read Day, plan: read Plan, plane: Plane, at: Size }
 
 fn Hold.timetable(self, wait: Wait) -> Timetable {
+  // A wait delays this flight by just that long, and none of the other plane's.
+  claim result.flown_by(@plane).get(@at) is some(flight)
+    and flight.plane == @plane
+    and flight.leaves == @free_at(@at) + wait
+  claim result.flown_by(@plane.other()) == timetable.fly_route(
+    @plane.other(),
+    @day.base(@plane.other()),
+    @day.opens,
+    @plan.route(@plane.other()),
+  )
+
   var held = copy @plan
   held.route(@plane).legs[@at].wait = wait
-  Timetable(@day, held)
+  planned = Timetable(@day, held)
+  proof leaves_once_free(self, held.route(@plane), planned.flown_by(@plane), @at)
+  planned
 }
 
 fn Hold.gets_aboard(self, id: PartyId, wait: Wait) -> Bool {
+  claim if result { @makes_it(id, @timetable(wait)) }
+
   planned = @timetable(wait)
   (flight, party) = (planned.flown_by(@plane)[@at], @day.parties[id])
+
+  proof journeys.is_there_unless_missed(flight, party, id, planned.flights())
 
   // `miss` supposes that the party made its other flights, even those from before it was ready.
   flight.carries(id)
@@ -27,10 +44,52 @@ fn Hold.gets_aboard(self, id: PartyId, wait: Wait) -> Bool {
 // The shortest wait that gets the party aboard, for each time that it's on the island. A longer one
 // needn't do, since the other plane may have taken it away by then.
 pub fn Hold.waits_for(self, id: PartyId) -> List<Wait> {
+  claim every wait in result { @is_just_enough(id, wait) }
+
   planned = @timetable(0)
   (flight, party) = (planned.flown_by(@plane)[@at], @day.parties[id])
   var times = journeys.feeders(flight, party, id, planned.flights()).map(feeder => feeder.lands + 1)
   if party.from == flight.from { times.push(party.ready) }
+  prove every i in 0..planned.flown_by(@plane).size {
+    own = planned.flown_by(@plane)[i]
+    own.leaves >= flight.leaves or own.lands < flight.leaves
+  } by {
+    timetable.flies_in_order(
+      @plane,
+      @day.base(@plane),
+      planned.flown_by(@plane),
+      min(i, @at),
+      max(i, @at),
+    )
+  }
+
+  prove every time in times {
+    time <= flight.leaves or time == party.ready or any feeder in planned.flown_by(@plane.other()) {
+      feeder.plane != @plane
+        and feeder.carries(id)
+        and feeder.leaves < feeder.lands
+        and time == feeder.lands + 1
+    }
+  }
+
+  prove every less: Wait {
+    if @timetable(less) returns sooner {
+      identical(sooner.flown_by(@plane.other()), planned.flown_by(@plane.other()))
+    }
+  }
+
+  prove every less: Wait {
+    if @timetable(less) returns sooner {
+      sooner.flown_by(@plane).get(@at) is some(held) and held.leaves == flight.leaves + less
+    }
+  }
+
+  prove every less: Wait {
+    if @timetable(less) returns sooner {
+      if times.has(flight.leaves + less + 1) { not @makes_it(id, sooner) }
+    }
+  }
+
   times
     .filter_map(time => Wait.of(max(time - flight.leaves, 0)))
     .filter(wait => @gets_aboard(id, wait))
@@ -39,8 +98,13 @@ pub fn Hold.waits_for(self, id: PartyId) -> List<Wait> {
 // Passes over a rider whom no wait gets aboard. If no one wait suits all of the others, this is the
 // wait for the last of them to come.
 pub fn Hold.shortest_wait(self) -> Wait {
+  claim result == 0 or @is_needed(result)
+
   var awaited = List<PartyId>(), choices = List<Wait>(), for_the_last: Wait = 0
   for id in 0..@day.parties.size {
+    invariant every wait in choices { @is_needed(wait) }
+    invariant for_the_last == 0 or @is_needed(for_the_last)
+
     waits = @waits_for(id)
     soonest = waits.min() else continue
     awaited.push(id)
@@ -49,4 +113,48 @@ pub fn Hold.shortest_wait(self) -> Wait {
   }
 
   choices.filter(wait => awaited.all(id => @gets_aboard(id, wait))).min() else for_the_last
+}
+
+spec fn Hold.is_needed(self, wait: Wait) -> Bool {
+  any id in 0..@day.parties.size { @is_just_enough(id, wait) }
+}
+
+// The party makes the flight, and a minute's less waiting would leave it behind.
+spec fn Hold.is_just_enough(self, id: PartyId, wait: Wait) -> Bool {
+  @makes_it(id, @timetable(wait))
+    and (wait == 0 or if @timetable(wait - 1) returns sooner { not @makes_it(id, sooner) })
+}
+
+// The party is seated, ready and on the island, and isn't on the other plane as this one leaves.
+spec fn Hold.makes_it(self, id: PartyId, planned: Timetable) -> Bool {
+  flights = planned.pelican + planned.tern
+  planned.flown_by(@plane).get(@at) is some(flight)
+    and @day.parties.get(id) is some(party)
+    and flight.riders.has(id)
+    and party.ready <= flight.leaves
+    and journeys.is_there_for(flight, party, id, flights)
+    and not journeys.is_in_the_air(flight, id, planned.flown_by(@plane.other()))
+}
+
+// When the plane would leave on a leg, if it didn't wait there.
+spec fn Hold.free_at(self, leg: Int) -> Int {
+  legs = @plan.route(@plane).legs
+  before = legs.get(leg - 1) else return @day.opens
+  from = if leg == 1 { @day.base(@plane) } else { legs[leg - 2].to }
+  @free_at(leg - 1) + before.wait + @plane.minutes(from, before.to) + 10
+}
+
+proof fn leaves_once_free(held: Hold, route: Route, flights: [Flight], leg: Size) {
+  require timetable.is_on_time(held.day.opens, route, flights)
+  require timetable.is_one_trip(held.plane, held.day.base(held.plane), flights)
+  require leg < flights.size and flights.size == held.plan.route(held.plane).legs.size
+  require every i in 0..leg {
+    earlier = held.plan.route(held.plane).legs[i]
+    route.legs[i].wait == earlier.wait and flights[i].to == earlier.to
+  }
+
+  claim flights[leg].leaves == held.free_at(leg) + route.legs[leg].wait
+  decreases leg
+
+  if leg > 0 { leaves_once_free(held, route, flights, leg - 1) }
 }

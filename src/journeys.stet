@@ -40,6 +40,13 @@ pub spec fn is_there_for(flight: Flight, party: Party, id: PartyId, flights: [Fl
     or any first in flights { connects(first, flight, id, flights) }
 }
 
+// The party is on another flight as this one leaves.
+pub spec fn is_in_the_air(flight: Flight, id: PartyId, flights: [Flight]) -> Bool {
+  any other in flights {
+    other != flight and other.carries(id) and other.leaves <= flight.leaves <= other.lands
+  }
+}
+
 pub spec fn travels_soundly(party: Party, id: PartyId, flights: [Flight]) -> Bool {
   is_never_split(id, flights) and every flight in flights {
     if flight.carries(id) { is_there_for(flight, party, id, flights) }
@@ -109,6 +116,12 @@ pub fn miss(flight: Flight, party: Party, id: PartyId, flights: [Flight]) -> Mis
 // The flights that really bring the party to the island that this one leaves, however long it's
 // held there. So the party makes each of them, and all of its flights before that.
 pub fn feeders(flight: Flight, party: Party, id: PartyId, flights: [Flight]) -> List<Flight> {
+  claim every feeder in result {
+    flights.has(feeder)
+      and feeder.carries(id)
+      and (feeder.plane != flight.plane or feeder.leaves < flight.leaves)
+  }
+
   // Holding this flight holds its plane's later ones too.
   rides = flights.filter(other => {
     other.carries(id) and (other.plane != flight.plane or other.leaves < flight.leaves)
@@ -130,4 +143,12 @@ pub proof fn boardings_decide(party: Party, id: PartyId, flights: [Flight]) {
   require flights.size <= 1 << 48
   require every flight in flights { flight.leaves < flight.lands }
   claim misses_nothing(party, id, flights) == travels_soundly(party, id, flights)
+}
+
+pub proof fn is_there_unless_missed(flight: Flight, party: Party, id: PartyId, flights: [Flight]) {
+  require flights.size <= 1 << 48
+  require every other in flights { other.leaves < other.lands }
+  claim if miss(flight, party, id, flights) is none {
+    is_there_for(flight, party, id, flights) and not is_in_the_air(flight, id, flights)
+  }
 }

@@ -38,6 +38,19 @@ pub spec fn is_one_trip(plane: Plane, base: Island, flights: [Flight]) -> Bool {
   }
 }
 
+pub proof fn flies_in_order(
+  plane: Plane,
+  base: Island,
+  flights: [Flight],
+  first: Size,
+  last: Size,
+) {
+  require is_one_trip(plane, base, flights) and last < flights.size
+  claim if first < last { flights[first].lands < flights[last].leaves }
+
+  if first < last { flies_in_order(plane, base, flights, first, last - 1) }
+}
+
 // Follows the tank through one plane's day. Every landing leaves the reserve, no fuel comes aboard
 // where none is sold, and a plane that ends its day on such an island can still reach a pump.
 pub spec fn never_runs_short(plane: Plane, flights: [Flight]) -> Bool {
@@ -72,7 +85,7 @@ spec fn follows(route: Route, flights: [Flight]) -> Bool {
 }
 
 // A plane leaves when the day opens, and then 10 minutes after each landing, unless it's held.
-spec fn is_on_time(opens: Time, route: Route, flights: [Flight]) -> Bool {
+pub spec fn is_on_time(opens: Time, route: Route, flights: [Flight]) -> Bool {
   flights.size == route.legs.size and every i, flight in flights {
     flight.leaves == route.legs[i].wait + if i == 0 { opens } else { flights[i - 1].lands + 10 }
   }
