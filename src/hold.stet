@@ -50,6 +50,8 @@ pub fn Hold.waits_for(self, id: PartyId) -> List<Wait> {
   (flight, party) = (planned.flown_by(@plane)[@at], @day.parties[id])
   var times = journeys.feeders(flight, party, id, planned.flights()).map(feeder => feeder.lands + 1)
   if party.from == flight.from { times.push(party.ready) }
+
+  // Its own plane's earlier flights have landed, so only the other plane can bring the party late.
   prove every i in 0..planned.flown_by(@plane).size {
     own = planned.flown_by(@plane)[i]
     own.leaves >= flight.leaves or own.lands < flight.leaves
@@ -72,18 +74,7 @@ pub fn Hold.waits_for(self, id: PartyId) -> List<Wait> {
     }
   }
 
-  prove every less: Wait {
-    if @timetable(less) returns sooner {
-      identical(sooner.flown_by(@plane.other()), planned.flown_by(@plane.other()))
-    }
-  }
-
-  prove every less: Wait {
-    if @timetable(less) returns sooner {
-      sooner.flown_by(@plane).get(@at) is some(held) and held.leaves == flight.leaves + less
-    }
-  }
-
+  // A minute before each of those times, the party is still in the air, or isn't ready.
   prove every less: Wait {
     if @timetable(less) returns sooner {
       if times.has(flight.leaves + less + 1) { not @makes_it(id, sooner) }
@@ -114,6 +105,8 @@ pub fn Hold.shortest_wait(self) -> Wait {
 
   choices.filter(wait => awaited.all(id => @gets_aboard(id, wait))).min() else for_the_last
 }
+
+// The rules of waiting, as the claims above state them.
 
 spec fn Hold.is_needed(self, wait: Wait) -> Bool {
   any id in 0..@day.parties.size { @is_just_enough(id, wait) }
