@@ -45,8 +45,12 @@ fn play_a_year_until_killed() {
   terminal.add("{"\x1b[A".repeat(299)}1".bytes)
   wait_for(terminal, edit screen, "1 not there")
 
+  // Tern brings the ice back to Anselm 50 times, and w has to choose among them all.
+  terminal.add("n\x1b[Ca{"e3a3".repeat(50)}\x1b[Dg34w".bytes)
+  wait_for(terminal, edit screen, "▸17:26 A→G")
+
   // The built program makes up the same day as the tests do.
-  terminal.add("n".repeat(38).bytes)
+  terminal.add("r{"n".repeat(37)}".bytes)
   wait_for(terminal, edit screen, "Day 40: End of term")
   wait_for(terminal, edit screen, "9 Alleyne   ×1  95 E→G  15:30")
 
