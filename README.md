@@ -28,6 +28,7 @@ It needs a UTF-8 terminal of at least 80 by 24.
 | 1 to 9 | Seat that party as far as its home, or let it off |
 | x | Remove the stop |
 | [ ] | Move the stop earlier or later |
+| w | Hold the flight until its riders are there, to the minute |
 | + - | Hold the flight 5 minutes more or less |
 | u, r | Undo, or start the day over |
 | m | Put the day's best plan back on the board |
@@ -38,8 +39,8 @@ It needs a UTF-8 terminal of at least 80 by 24.
 | ?, q | Help, quit |
 
 To win the first day, type `b1a2`, →, `h3g4` and Enter. To have a party change planes, seat it on a
-flight of each. A person who gets home scores 10, and a parcel 5. Every day can be won outright, and
-once you've flown it, `s` shows one way.
+flight of each, and press `w` on the second. A person who gets home scores 10, and a parcel 5. Every
+day can be won outright, and once you've flown it, `s` shows one way.
 
 ## The logbook
 Each change is saved as you make it, so you can quit, press Ctrl-C or be cut off at any time. For
@@ -83,6 +84,9 @@ For any plan at all:
   seat keeps it if its flight is still made, because two stops in a row were on one island.
 - Seating a party takes it as far as its home, or for one flight if its home isn't ahead. Letting it
   off ends that ride. Neither changes a stop, a wait or anyone else's seat.
+- If `w` leaves a wait, some rider makes that flight whom a minute's less waiting would leave behind.
+  That they make it is checked on every press, and supposes that they make their other flights.
+  Nothing in the plan changes but the selected flight's wait.
 - A day's best score is raised only by flying a cleared plan, never drops, and stays as it is once
   the answer has been shown. It's always the score of the kept plan, which is cleared, and which
   only a higher score replaces.
@@ -94,6 +98,12 @@ For the logbook:
 - A day's page is checked as it's read, and is accepted exactly if its riders are that day's
   travelers and its best plan is cleared for just its best points.
 - The file is only ever replaced whole, and a save reports success only if that worked.
+- The game opens no file but the logbook that you named, or else ~/.island-hopper, and the lock
+  beside it. One function saves, and only to the path that it holds, which is the logbook's when
+  that's opened. That it still holds that path at each save is only tested.
+
+package.stet says `may edit anything`, since a limit can't name the lock beside `--logbook`'s file.
+So it's those proofs and a test that keep the game from other files, and nothing does as it runs.
 
 The proofs take the tables of islands and planes as given. They're about the values that the game
 works out, and stop short of reading keys and drawing screens. They don't rule out a panic.
@@ -104,8 +114,11 @@ works out, and stop short of reading keys and drawing screens. They don't rule o
 - **The tables** are written out a second time in tests, with every flying time.
 - **That a day is the same for everyone** is tested by a digest of all 365. So a change to the
   tables or the generator that alters any day fails a test.
-- **The answers** are all tested to wait no longer than they have to, and each made-up one to have
-  a change of plane. Most of those days can also be won without one.
+- **The answers** are all tested to wait no more five-minute steps than they have to, and each
+  made-up one to have a change of plane. Most of those days can also be won without one.
+- **That `w` waits for every rider that it can,** and for no flight that they can't be on, is tested
+  against a model that tries every minute, on thousands of plans. All 365 days are also won with `w`
+  in place of their answers' waits.
 - **The screens** are read for hundreds of drawn plans, and compared with a separate model that
   flies a day a minute at a time. That covers the board, the load and fuel lines, the travelers'
   marks, the radio, the results, the airfields and the advice to wait for the other plane. The
@@ -115,7 +128,8 @@ works out, and stop short of reading keys and drawing screens. They don't rule o
   **and asking before you quit** are tested, mostly with drawn keys and routes.
 - **That each change is saved before it's shown** is tested with drawn keys, and on a simulated
   machine with kills, power cuts and a failing disk partway through saves. The refusals to start,
-  and keeping a second game out, are tested there too.
+  keeping a second game out, and leaving every other file as it was are tested there too.
+- **That an older logbook still opens** is tested with one that was saved before there was a `w`.
 - **That no logbook crashes the game** is tested by altering each byte of one, with and without
   mending its checksum, and with drawn plans. The checksum is against damage, and not cheating.
 - **The year's** marks, totals and keys have examples, and all 365 dates are compared with the
