@@ -98,9 +98,9 @@ For the logbook:
 - A day's page is checked as it's read, and is accepted exactly if its riders are that day's
   travelers and its best plan is cleared for just its best points.
 - The file is only ever replaced whole, and a save reports success only if that worked.
-- The game opens no file but the logbook that you named, or else ~/.island-hopper, and the lock
-  beside it. One function saves, and only to the path that it holds, which is the logbook's when
-  that's opened. That it still holds that path at each save is only tested.
+- The game reads only the logbook that you named, or else ~/.island-hopper, and locks only the
+  FILE.lock beside it. One function saves, by way of a hidden file, and only to the path that it
+  holds. That's the logbook's when it's opened. That it still is at each save is only tested.
 
 package.stet says `may edit anything`, since a limit can't name the lock beside `--logbook`'s file.
 So it's those proofs and a test that keep the game from other files, and nothing does as it runs.
