@@ -79,31 +79,33 @@ For any plan at all:
   just what the later flights burn on the way to a pump.
 - A party gets a ✓ only if it gets home before sunset on flights that have no fault.
 - When a stop is added or moved, each party gets on and off at the same stops, unless it got on at
-  one of two swapped stops and off at the other. When a stop is removed, just those who were passing
-  through it ride on, and the other legs are unchanged. In both cases, a party that would lose its
-  seat keeps it if its flight is still made, because two stops in a row were on one island.
+  one of two swapped stops and off at the other. Removing a stop keeps aboard just those who were
+  passing through it, and changes no other flight's riders. Where two stops in a row were on one
+  island, a party also keeps its seat if its flight is still made.
 - Seating a party takes it as far as its home, or for one flight if its home isn't ahead. Letting it
   off ends that ride. Neither changes a stop, a wait or anyone else's seat.
-- If `w` leaves a wait, some rider makes that flight whom a minute's less waiting would leave behind.
-  That they make it is checked on every press, and supposes that they make their other flights.
-  Nothing in the plan changes but the selected flight's wait.
+- `w` changes nothing in the plan but the selected flight's wait, and wastes no minute: if it sets a
+  wait, a minute less would leave a rider behind. That this rider makes the flight is checked on
+  every press, supposing that they make their other flights. That `w` waits at all, and long enough
+  for the other riders, is only tested.
 - A day's best score is raised only by flying a cleared plan, never drops, and stays as it is once
   the answer has been shown. It's always the score of the kept plan, which is cleared, and which
   only a higher score replaces.
 
 For the logbook:
-- What's written holds the open day, and every day's plan, best and whether its answer was seen. Its
-  bytes read back the same, and a game that starts from it has just those. Opening another day
-  changes none of them. That the game accepts every logbook that it wrote is only tested.
-- A day's page is checked as it's read, and is accepted exactly if its riders are that day's
-  travelers and its best plan is cleared for just its best points.
-- The file is only ever replaced whole, and a save reports success only if that worked.
+- It holds the open day, and every day's plan, best and whether its answer was seen. Turning those
+  into bytes and back loses nothing, and neither does opening another day. That those bytes are what
+  each save writes, and what the next game reads and accepts, is only tested.
+- Each day in it is checked as it's read. The day is accepted exactly if its riders are that day's
+  travelers, and its best plan is cleared and earns the points that it lists.
+- The file is only ever replaced whole. That a failed save shows "Not saved" is only tested.
 - The game reads only the logbook that you named, or else ~/.island-hopper, and locks only the
-  FILE.lock beside it. One function saves, by way of a hidden file, and only to the path that it
-  holds. That's the logbook's when it's opened. That it still is at each save is only tested.
+  FILE.lock beside it. It writes only when it saves, by way of a hidden file. That every save goes
+  to the logbook is only tested.
 
-package.stet says `may edit anything`, since a limit can't name the lock beside `--logbook`'s file.
-So it's those proofs and a test that keep the game from other files, and nothing does as it runs.
+That last rule is about names. If another file, or a link to one, takes the logbook's name during a
+game, the next save overwrites that file. Nor is the rule enforced as the game runs: package.stet
+says `may edit anything`, since a limit can't name the lock beside `--logbook`'s file.
 
 The proofs take the tables of islands and planes as given. They're about the values that the game
 works out, and stop short of reading keys and drawing screens. They don't rule out a panic.
@@ -116,9 +118,10 @@ works out, and stop short of reading keys and drawing screens. They don't rule o
   tables or the generator that alters any day fails a test.
 - **The answers** are all tested to wait no more five-minute steps than they have to, and each
   made-up one to have a change of plane. Most of those days can also be won without one.
-- **That `w` waits for every rider that it can,** and for no flight that they can't be on, is tested
+- **That `w` waits for every rider that it can,** and for no flight that they'd miss, is tested
   against a model that tries every minute, on thousands of plans. All 365 days are also won with `w`
-  in place of their answers' waits.
+  in place of their answers' waits. It does wait for a flight that's grounded for another reason,
+  such as a runway that the plane can't use.
 - **The screens** are read for hundreds of drawn plans, and compared with a separate model that
   flies a day a minute at a time. That covers the board, the load and fuel lines, the travelers'
   marks, the radio, the results, the airfields and the advice to wait for the other plane. The
