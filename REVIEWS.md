@@ -43,3 +43,39 @@ I found two small bugs, and no fault in the rules of flying, the score or an und
   links. Also a folder that went missing during a game, no home folder, and a closed terminal.
 - In a test that isn't committed: `w` on 132,000 flights, in plans a few edits from each day's answer.
   Wherever the game advised `w`, it got that party aboard, and a second `w` never changed anything.
+
+## 2027-01-07, a second review, at b8248f3
+I looked where the first review didn't, and found one small bug, on the radio. I found no fault in
+the rules of flying, the score or the logbook. The code hasn't changed, so all of the above is open.
+
+### Bugs
+1. **The radio can bring parties home without saying that it's after dark.**
+   - Input: at 80 by 24, on day 305, type `cb8g78a378e1378` and Enter, and watch until 18:32.
+   - Right answer: the call says "after dark", since those four score nothing. By NOTES.md, the radio
+     "says so if that's after dark", and README.md allows 80 columns.
+   - What it did: it said "Pelican brings Castillo, Da Silva, Isaacs, Generator home to Esperance …".
+     Only its color differs from a call that scores.
+
+### For the owner to decide
+- **Should the key line name `w`?** The ticket says to advise `w` wherever the game advises `+` to
+  wait. The foot of the planning screen still says "+- wait", and has no `w`. The help has it.
+- **Should `m` bring back an empty plan?** On a fresh day 1, press Enter three times, which flies the
+  empty board and makes that the best. Type `b1a2m`, and the board is wiped. `u` mends that, but after
+  `q` the plan is gone for good. This follows NOTES.md, and README.md says that undo ends with a run.
+- **Should the game say when an edit drops a seat or a wait?** On day 3, type `c3ag4w[]`. The stops
+  are back in order, but Steel band's seat and the wait are gone, and 65 points are now 5. No flight
+  is marked. This follows NOTES.md too, but day 2 teaches her to try `[` and `]`.
+
+### What else I tried
+- The rules, written again in Python: 1,095 drawn plans over all 365 days, typed into the built game.
+  It grounded the same 322, and gave the rest the same points.
+- The terminal: keys sent right after `q` or Ctrl-C, a paste, capitals, function, Alt and Ctrl keys,
+  Ctrl-Z and `fg`, a second game while the first is suspended, and piped input or output.
+- Failed saves: a file size limit of 0, too few file handles, keys typed under the "Quit?" box, and
+  that box while the planes fly. A kill can leave a save's hidden file, and the next save removes it.
+- Names: ~/.island-hopper as a link, links within linked folders, a loop of links, odd values of HOME
+  and --day, a name of 250 bytes, and a lock that's a folder, a pipe or a text file. A save keeps
+  the logbook's mode.
+- In tests that aren't committed: the radio for all 365 answers, read every ten minutes, and 200 drawn
+  keys on each answer, at five sizes of screen. No line was cut short with "…", the selection was
+  always in view, and `u` always led back to the answer.
