@@ -2,8 +2,8 @@
 import system { FakeDisk }
 import extra/tui
 import server/scenarios {
-  CommandResult, HostProcess, becomes_true, main_host, power_loss, read_file_bytes, run_command,
-  set_disk_fault, start_command, write_file,
+  CommandResult, HostProcess, becomes_true, main_host, power_loss, read_file_bytes, remove_file,
+  run_command, set_disk_fault, start_command, write_file,
 }
 import ./desk { Best, Page }
 import ./main
@@ -68,8 +68,7 @@ test "a game leaves every file as it was, apart from its logbook and the lock" w
       write_file(name, logbook.encode(Logbook {}))
     }
 
-    main_host()
-      .run_function(() => file_details.make_symlink("papers/year", "link") catch e { panic("{e}") })
+    make_link("papers/year", "link")
     var expected = main_host().edit_disk(disk => copy disk.files), twin = Game(1)
     keys = "b1+w\r\rsm??y\rn"
     _ = twin.press(keys)
@@ -117,8 +116,7 @@ test "a logbook that can't be read or has nowhere to go is refused" with scenari
 
 test "a second game is kept out, by any name, until the first is killed" with scenarios {
   scenarios.run(main.main, autostart: false, () => {
-    main_host()
-      .run_function(() => file_details.make_symlink("year", "link") catch e { panic("{e}") })
+    make_link("year", "link")
     first = start()
     for name in ["year", "./year", "link"] {
       expect_refusal("--logbook {name}", "another game is using it")
@@ -260,6 +258,70 @@ test "play goes on while the disk is full, and the next change saves it all" wit
 
     next = screen(start())
     expect next.contains("└ 1 Baptiste") and next.contains("17:16 B→A") and next.count("└") == 1
+  })
+}
+
+const left_alone = "Not saved: something else changed the logbook, so it's being left alone."
+
+fn win_day_one(arguments: Str) {
+  game = start(arguments)
+  press(game, "b1a2{right}h3g4\r\r\r", "First rounds ★★★")
+  quit(game)
+}
+
+fn quit_unsaved(game: HostProcess) {
+  press(game, "q", "Quit?")
+  game.type_text("y")
+  expect game.wait_for_exit(1s) == 0
+}
+
+fn make_link(target: Path, at: Path) {
+  main_host().run_function(() => file_details.make_symlink(target, at) catch e { panic("{e}") })
+}
+
+test "a backup that's copied in during a game is left alone" with scenarios {
+  scenarios.run(main.main, autostart: false, () => {
+    win_day_one("--logbook backup")
+    backup = read_file_bytes("backup") else panic("it was saved")
+    game = start()
+    press(game, "b", "A→B 17:06")
+    write_file("year", backup)
+    press(game, "1", "30 of 65 points")
+    expect screen(game).contains(left_alone)
+    quit_unsaved(game)
+    expect read_file_bytes("year") == backup
+    expect screen(start()).contains("Day 1: First rounds ★★★")
+  })
+}
+
+test "a file behind a new link is left alone, and saves resume once the link is gone"
+    with scenarios {
+  scenarios.run(main.main, autostart: false, files: [("letter", "hello")], () => {
+    game = start()
+    press(game, "b", "A→B 17:06")
+    remove_file("year")
+    make_link("letter", "year")
+    press(game, "1", left_alone)
+    expect read_file_bytes("letter") == "hello".bytes
+    remove_file("year")
+    press(game, "a", "17:16 B→A")
+    expect not screen(game).contains("Not saved")
+    quit(game)
+
+    next = screen(start())
+    for text in ["16:45 A→B", "└ 1 Baptiste", "17:16 B→A"] { expect next.contains(text) }
+  })
+}
+
+test "a game whose lock was deleted leaves a second game's stars alone" with scenarios {
+  scenarios.run(main.main, autostart: false, () => {
+    first = start()
+    remove_file("year.lock")
+    win_day_one("--logbook year")
+    press(first, "n", "Day 2:")
+    expect screen(first).contains(left_alone)
+    quit_unsaved(first)
+    expect screen(start()).contains("Day 1: First rounds ★★★")
   })
 }
 
