@@ -1,9 +1,10 @@
 // These tests run whole games on a simulated machine, which has a disk.
+import sim
 import system { FakeDisk }
 import extra/tui
 import server/scenarios {
-  CommandResult, HostProcess, becomes_true, main_host, power_loss, read_file_bytes, remove_file,
-  run_command, set_disk_fault, start_command, write_file,
+  CommandResult, DiskFault, HostProcess, becomes_true, main_host, power_loss, read_file_bytes,
+  remove_file, run_command, set_disk_fault, start_command, write_file,
 }
 import ./desk { Best, Page }
 import ./main
@@ -279,6 +280,11 @@ fn make_link(target: Path, at: Path) {
   main_host().run_function(() => file_details.make_symlink(target, at) catch e { panic("{e}") })
 }
 
+// `remove_file` doesn't remove a link or a folder.
+fn unlink(path: Path) {
+  main_host().run_function(() => io.remove(path) catch e { panic("{e}") })
+}
+
 test "a backup that's copied in during a game is left alone" with scenarios {
   scenarios.run(main.main, autostart: false, () => {
     win_day_one("--logbook backup")
@@ -303,7 +309,7 @@ test "a file behind a new link is left alone, and saves resume once the link is 
     make_link("letter", "year")
     press(game, "1", left_alone)
     expect read_file_bytes("letter") == "hello".bytes
-    remove_file("year")
+    unlink("year")
     press(game, "a", "17:16 B→A")
     expect not screen(game).contains("Not saved")
     quit(game)
@@ -325,6 +331,107 @@ test "a game whose lock was deleted leaves a second game's stars alone" with sce
   })
 }
 
+// What something else can leave at the logbook's name.
+type Leftover =
+  | nothing
+  | same_bytes
+  | bytes_of_a_try(Size)  // an earlier save's, whether or not that worked
+  | other_bytes(List<u8>)
+  | huge_file
+  | folder
+  | link_to_a_copy
+  | link_to_nothing
+
+// A save whose last sync fails has already replaced the file.
+type DiskState = working | full | first_sync_fails | last_sync_fails
+
+fn leave(leftover: Leftover, own: [u8], tries: [List<u8>]) {
+  unlink("year")
+  match leftover {
+    :nothing => {}
+    :same_bytes => write_file("year", own)
+    :bytes_of_a_try(ago) => write_file("year", tries[tries.size - 1 - ago % tries.size])
+    :other_bytes(contents) => write_file("year", contents)
+    :huge_file => write_file("year", List.filled(max_bytes + 1, u8(0)))
+    :folder => main_host().run_function(() => io.make_folders("year") catch e { panic("{e}") })
+    :link_to_a_copy => {
+      write_file("copy", own)
+      make_link("copy", "year")
+    }
+    :link_to_nothing => make_link("nowhere", "year")
+  }
+}
+
+fn kind_at(path: Path) -> system.FileKind? {
+  main_host()
+    .run_function(() => (file_details.metadata(path, follow: false) catch e { panic("{e}") })?.kind)
+}
+
+type Rounds = List<(Leftover?, DiskState)> where it.size <= 12
+
+test "a save replaces only what its own game last wrote, and says why if it fails" (rounds: Rounds)
+    with scenarios {
+  set_time_limit(120s)
+  scenarios.run(main.main, autostart: false, () => {
+    game = start()
+    press(game, "b", "A→B 17:06")
+    var twin = Game(1)
+    _ = twin.press("b")
+    var own = logbook.encode(twin.app.logbook()), tries: List<List<u8>> = [own]
+    for round, (leftover, disk_state) in rounds {
+      if leftover is some(thing) { leave(thing, own, tries) }
+      (kind, before) = (kind_at("year"), main_host().edit_disk(disk => copy disk.files))
+      fault: DiskFault = match disk_state {
+        :working => :ok
+        :full => :full
+        :first_sync_fails => :error_after(0)
+        :last_sync_fails => :error_after(1)
+      }
+
+      set_disk_fault(fault, optional: true, checks_next_run: false)
+      press(game, "+", "waits {5 * (round + 1)} min")
+      set_disk_fault(:ok)
+      _ = twin.press("+")
+      latest = logbook.encode(twin.app.logbook())
+      tries.push(latest)
+
+      if kind is not none and (kind != :file or before["year"] != own) {
+        expect main_host().edit_disk(disk => disk.files == before) and kind_at("year") == kind
+        expect screen(game).contains(left_alone)
+      } else if disk_state is :working {
+        expect read_file_bytes("year") == latest and not screen(game).contains("Not saved")
+        own = latest
+      } else {
+        expect screen(game).contains("Not saved: the logbook can't be written.")
+        expect (read_file_bytes("year") == latest) == (disk_state is :last_sync_fails)
+        if disk_state is :last_sync_fails { own = latest }
+      }
+    }
+  })
+}
+
+test "two games that have no lock never both save over the same logbook" with scenarios {
+  has_logbook = each(false, true)
+  scenarios.run(main.main, autostart: false, () => {
+    if has_logbook { write_file("year", logbook.encode(Logbook {})) }
+    first = start()
+    remove_file("year.lock")
+    second = start()
+    simulate(only: [], () => {
+      sim.set_max_delay(10ms)  // `press` waits for only a second.
+      first.type_text("b")
+      second.type_text("e")
+      press(first, "", "A→B 17:06")
+      press(second, "", "A→E 17:07")
+    })
+
+    kept = Game.load(read_file_bytes("year") else []) catch e { panic("{e.message}") }
+    first_won = kept.app.desk.plan().pelican.legs[0].to == :bellerive
+    expect screen(first).contains(left_alone) != first_won
+    expect screen(second).contains(left_alone) == first_won
+  })
+}
+
 test "whatever fails during a save, the next game has all that was shown as saved" with scenarios {
   set_time_limit(120s)
   var twin = Game(1), steps = List<(Text, Text, Logbook)>()
@@ -342,6 +449,7 @@ test "whatever fails during a save, the next game has all that was shown as save
       () => for (key, shown, book) in steps {
         game.type_text(key)
         has_stopped = game.wait_for_exit(50ms) is not none
+        expect not screen(game).contains(left_alone)  // Nothing else touches the logbook.
         if screen(game) == shown { possible.clear() }
         possible.push(logbook.encode(book))
 
