@@ -24,9 +24,11 @@
 10. Restarting never lowers a best, and never lets a day earn more once its answer was shown.
 11. After w, everyone that it waited for makes that flight, and a minute's less waiting would leave
     one of them behind.
-12. A logbook that an earlier version saved opens with every plan and best as it was.
+12. A logbook that an earlier version saved or opened still opens, with every plan and best as it
+    was, and every plan has the same marks, times and points.
 13. The game touches no file but its logbook and the lock. A save goes by way of a hidden file beside
     the logbook.
+14. The game never overwrites a file that something else changed before the save began.
 
 ## Other rules
 - Someone who lands at a lit airport after sunset is shown as home after dark, and scores nothing.
@@ -63,6 +65,8 @@
 - Once a save fails, every screen says "Not saved" until one works. Each change tries again, and so
   does q, which asks first only if that fails too. Ctrl-C doesn't ask.
 - After a restart, or m, the selection is at Pelican's base.
+- A symbolic link that takes the logbook's name during a game is someone else's change, even if it
+  leads nowhere, or to the same bytes. A file that can't be read is left alone as "can't be written".
 - A logbook is refused whole if any of it is damaged. That includes a best that its plan doesn't
   earn, and a rider who isn't traveling that day.
 - So that an altered logbook can't crash the game, one of over 8 MB is neither opened nor saved, and

@@ -52,6 +52,14 @@ unreadable, damaged, not a logbook, in a missing folder or in use by another gam
 the screen says "Not saved" and you can play on. Each change tries again, and so does `q`, which
 asks before it loses anything.
 
+A save also fails if it finds anything there but what this game last read or wrote, such as a backup
+that you've copied in. It says so, and leaves that alone. Restart to play on the new file, or move it
+away to save the game that you're in, since a missing logbook is written afresh. Two limits remain:
+- The check comes just before the new file takes the old one's place, so another program's change in
+  that instant can still be lost. Another game's can't, since their saves take turns.
+- It goes by the file's bytes, so an exact copy counts as the game's own. If the disk fails both a
+  save and the look after it, so does a copy of what that save tried to write.
+
 ## What's proved
 Only a cleared plan can be flown or scored. For any day and any plan that's cleared:
 - The planes fly the stops and riders that you chose. Each leaves when the day opens, and then 10
@@ -99,13 +107,14 @@ For the logbook:
 - Each day in it is checked as it's read. The day is accepted exactly if its riders are that day's
   travelers, and its best plan is cleared and earns the points that it lists.
 - The file is only ever replaced whole. That a failed save shows "Not saved" is only tested.
-- The game reads only the logbook that you named, or else ~/.island-hopper, and locks only the
-  FILE.lock beside it. It writes only when it saves, by way of a hidden file. That every save goes
-  to the logbook is only tested.
+- A save replaces the file only after reading it, and asking whether those bytes are the game's own.
+  That the answer is right, and that a link is left alone, is only tested.
+- The game opens only the logbook that you named, or else ~/.island-hopper, and locks the FILE.lock
+  beside it. It touches a file otherwise only when it saves, by way of a hidden file. That the file
+  which a save reads and replaces is the logbook is only tested.
 
-That last rule is about names. If another file, or a link to one, takes the logbook's name during a
-game, the next save overwrites that file. Nor is the rule enforced as the game runs: package.stet
-says `may edit anything`, since a limit can't name the lock beside `--logbook`'s file.
+That last rule is about names, and isn't enforced as the game runs: package.stet says
+`may edit anything`, since a limit can't name the lock beside `--logbook`'s file.
 
 The proofs take the tables of islands and planes as given. They're about the values that the game
 works out, and stop short of reading keys and drawing screens. They don't rule out a panic.
@@ -132,6 +141,8 @@ works out, and stop short of reading keys and drawing screens. They don't rule o
 - **That each change is saved before it's shown** is tested with drawn keys, and on a simulated
   machine with kills, power cuts and a failing disk partway through saves. The refusals to start,
   keeping a second game out, and leaving every other file as it was are tested there too.
+- **That a save leaves someone else's change alone,** and never takes its own failed save for one, is
+  tested there with drawn files, links, folders and disk failures, and two games that save at once.
 - **That an older logbook still opens** is tested with one that was saved before there was a `w`.
 - **That no logbook crashes the game** is tested by altering each byte of one, with and without
   mending its checksum, and with drawn plans. The checksum is against damage, and not cheating.
@@ -139,4 +150,5 @@ works out, and stop short of reading keys and drawing screens. They don't rule o
   standard library's.
 
 The rules are in src/fuel.stet, timetable.stet, journeys.stet, clearance.stet, score.stet and
-plan.stet, and the model is in src/model.tests. The logbook is in src/logbook.stet and storage.stet.
+plan.stet, and the model is in src/model.tests. The logbook is in src/logbook.stet, storage.stet and
+own_bytes.stet.

@@ -21,7 +21,7 @@ pub type App {
   shelved: Map<DayNumber, Frozen<Desk>> = Map(),
   // The logbook as of the latest save, even if that failed.
   recorded: Frozen<Logbook>,
-  pub readonly is_saved: Bool = true,
+  pub readonly last_save: Storage.save = :saved,
   pub shows_airfields: Bool = false,
   pub is_confirming_quit: Bool = false,
 }
@@ -78,8 +78,10 @@ spec fn is_kept_in(book: Logbook, app: App) -> Bool {
 
 pub fn App.save(edit self) {
   @recorded = Frozen.of(@logbook())
-  @is_saved = Storage.save(@recorded) is :saved
+  @last_save = Storage.save(@recorded)
 }
+
+pub fn App.is_saved(self) -> Bool { @last_save is :saved }
 
 // Call this after every key, since it looks only at the open day.
 pub fn App.save_if_changed(edit self) {

@@ -12,7 +12,8 @@ pub Logbook is Bytes { is_saved = true }
 pub fn Logbook.page_for(self, number: DayNumber) -> Page { @pages.get(number) else Page {} }
 
 pub port Storage {
-  save(book: Logbook) keeps within forever -> saved | failed
+  // `changed` means that something else has changed the logbook, and that it was left alone.
+  save(book: Logbook) keeps within forever -> saved | changed | failed
 }
 
 // Why the game won't start on a logbook.

@@ -2,6 +2,7 @@
 //
 // Runs the game on the terminal until the player quits.
 import cli
+import file_changes { Snapshot }
 import file_details
 import io
 import screen_io { ScreenIo }
@@ -75,7 +76,9 @@ claim never uses files except [
   file_details.open_regular_file,
   io.File.read_exact,
   io.File.read_all,
-  io.save,
+  file_details.metadata,
+  file_changes.snapshot,
+  Snapshot.replace_if_unchanged,
   io.lock,
 ]
 
@@ -105,5 +108,7 @@ claim before io.lock(path, _, _) {
 // This is only for the claim, which can't write out a Path itself.
 fn lock_for(book: Path) -> Path { "{book}.lock" }
 
-// That method's own claim says which file it saves.
-claim never uses io.save except [storage.LogbookFile.save]
+// These methods' own claims say which file they use, and what a save may replace.
+claim never uses file_details.metadata except [storage.LogbookFile.check]
+claim never uses file_changes.snapshot except [storage.LogbookFile.check]
+claim never uses Snapshot.replace_if_unchanged except [storage.LogbookFile.write]

@@ -1,7 +1,9 @@
 // The logbook's file, which only one running game has at a time.
+import file_changes { Snapshot }
 import file_details
 import io
 import ./logbook { Logbook, Refusal, Storage }
+import ./own_bytes { OwnBytes }
 
 // Other games are kept out until this is dropped, or the game is killed.
 pub type LogbookFile { path: Path, _lock: io.Lock }
@@ -46,19 +48,55 @@ fn open_if_there(path: Path) -> io.File? {
 // A missing file is a fresh year.
 pub fn LogbookFile.read(self) -> Logbook {
   file = open_if_there(@path) else return Logbook {}
-  logbook.decode(file.read_all(max_bytes))
+  contents = file.read_all(max_bytes)
+  OwnBytes.keep(contents)
+  logbook.decode(contents)
+}
+
+// Fails with `changed` unless the name is free, or has just what this game last read or wrote.
+fn LogbookFile.check(self) -> Snapshot {
+  claim before file_details.metadata(path, _) { path.bytes == @path.bytes }
+  claim before file_changes.snapshot(path, _) { path.bytes == @path.bytes }
+
+  // `open` resolved the name, so a link there now is someone else's, wherever it leads.
+  if file_details.metadata(@path, follow: false) is some(entry)
+      and (entry.kind != :file or entry.size > max_bytes) {
+    fail io.error(@path, :changed)
+  }
+
+  found = file_changes.snapshot(@path, max_bytes)
+  if not OwnBytes.may_replace(found.bytes) { fail io.error(@path, :changed) }
+  found
+}
+
+fn LogbookFile.write(self, contents: [u8]) {
+  claim before Snapshot.replace_if_unchanged(found, path, _, _) {
+    path.bytes == @path.bytes and last OwnBytes.may_replace(found.bytes) returned true
+  }
+
+  found = @check()
+  OwnBytes.try_writing(contents)
+  found.replace_if_unchanged(@path, contents) catch e {
+    // Find out now whether it wrote, so that a later change isn't taken for this save's.
+    _ = @check() catch _ {}
+    fail e
+  }
+
+  OwnBytes.keep(contents)
 }
 
 pub LogbookFile is Storage {
   fn save(self, book: Logbook) -> Storage.save {
-    claim before io.save(path, _, _) { path.bytes == @path.bytes }
-    claim if result is :saved { io.save returned _ }
+    claim if result is :saved { Snapshot.replace_if_unchanged returned _ }
 
     contents = logbook.encode(book)
     if contents.size > max_bytes { return :failed }  // The next game would refuse it.
 
     // A signal mustn't cancel the save of a change that's about to be shown.
-    as_cleanup(() => io.save(@path, contents)) catch _ { return :failed }
+    as_cleanup(() => @write(contents)) catch e {
+      return if e.reason is :changed { :changed } else { :failed }
+    }
+
     :saved
   }
 }

@@ -18,7 +18,7 @@ pub fn show(edit app: App) {
       ui.text("Please make the terminal at least {min_columns} by {min_rows}, or press q to quit.")
     } else {
       match copy app.phase {
-        :planning => planning.show(edit app, columns, if app.is_saved { rows } else { rows - 1 })
+        :planning => planning.show(edit app, columns, if app.is_saved() { rows } else { rows - 1 })
         :help => help.show(edit app)
         :year(selected) => year.show(edit app, selected)
         :flying(flown, now) => flying.show(edit app, flown, now)
@@ -28,17 +28,20 @@ pub fn show(edit app: App) {
 
     // This follows every handler that changes a day, and comes before the change is painted.
     app.save_if_changed()
-    if not app.is_saved {
-      ui.label(
-        " Not saved: the logbook can't be written. Each change, and q, tries again.",
-        style: look.bad,
-      )
+    if not app.is_saved() {
+      reason = if app.last_save is :changed {
+        "something else changed the logbook, so it's being left alone."
+      } else {
+        "the logbook can't be written. Each change, and q, tries again."
+      }
+
+      ui.label(" Not saved: {reason}", style: look.bad)
     }
   })
 
   if ui.is_pressed(:char('q')) {
-    if not app.is_saved { app.save() }
-    if app.is_saved { ui.quit() } else { app.is_confirming_quit = true }
+    if not app.is_saved() { app.save() }
+    if app.is_saved() { ui.quit() } else { app.is_confirming_quit = true }
   }
 
   if app.is_confirming_quit { confirm_quit(edit app) }
