@@ -241,6 +241,16 @@ test "m does nothing on a day that has no best" {
   expect screen_after(1, "b1mu") == screen_after(1, "b")
 }
 
+test "m does nothing if the best plan has no flights, and adds nothing to undo" {
+  var game = Game(1)
+  before = game.press("\r\r\rb1a2")
+  expect game.press("m") == before
+  expect before.contains("50 of 65 points") and before.contains("▸17:16 B→A")
+  expect game.press("u").contains("30 of 65 points")
+  best = game.press("2\r\r\rrm")
+  expect best.contains("50 of 65 points") and best.count("kg free") == 2
+}
+
 test "of two plans with the same points, the first is kept" {
   var game = Game(1)
   expect game.press("b1a2\r\r\r{right}h\r\r").contains("★★☆  50 of 65 points")
