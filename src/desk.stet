@@ -47,6 +47,11 @@ pub type Desk {
   claim every method except [dispatch] { @best == old @best }
   claim every method except [show_answer] { @has_seen_answer == old @has_seen_answer }
 
+  // The board is only emptied if she asks. An answer has flights, since every day has travelers.
+  claim every method except [remove_stop, start_over, undo, show_answer] {
+    if (old @draft).plan.has_flights() { @draft.plan.has_flights() }
+  }
+
 pub fn Desk.new(take puzzle: Puzzle) -> Desk { Desk { puzzle: Frozen.of(puzzle) } }
 
 // Returns none if the page seats a stranger, or has a best that its plan doesn't earn.

@@ -18,6 +18,8 @@ pub data Route { legs: List<Leg> = [] }
 
 pub data Plan { pelican: Route = Route {}, tern: Route = Route {} }
 
+pub fn Plan.has_flights(self) -> Bool { @pelican.legs.size > 0 or @tern.legs.size > 0 }
+
 pub fn Plan.route(self, plane: Plane) -> edit Route {
   match plane {
     :pelican => @pelican
