@@ -64,7 +64,9 @@
   a selection isn't. A new logbook is first written at the first change.
 - Once a save fails, every screen says "Not saved" until one works. Each change tries again, and so
   does q, which asks first only if that fails too. Ctrl-C doesn't ask.
-- After a restart, or m, the selection is at Pelican's base.
+- After a restart, or an m that changes the board, the selection is at Pelican's base.
+- If the best plan has no flights, or is already on the board, m does nothing: the selection stays,
+  and there's nothing more to undo.
 - A symbolic link that takes the logbook's name during a game is someone else's change, even if it
   leads nowhere, or to the same bytes. A file that can't be read is left alone as "can't be written".
 - A logbook is refused whole if any of it is damaged. That includes a best that its plan doesn't

@@ -31,7 +31,7 @@ It needs a UTF-8 terminal of at least 80 by 24.
 | w | Hold the flight until its riders are there, to the minute |
 | + - | Hold the flight 5 minutes more or less |
 | u, r | Undo, or start the day over |
-| m | Put the day's best plan back on the board |
+| m | Put the day's best plan back on the board, if it has any flights |
 | Tab | Swap the chart for the runways' limits and flying times |
 | Enter | Fly the day, or go to the first flight that's grounded |
 | n, p | Go to the next or the previous day |
@@ -96,6 +96,7 @@ For any plan at all:
   wait, a minute less would leave a rider behind. That this rider makes the flight is checked on
   every press, supposing that they make their other flights. That `w` waits at all, and long enough
   for the other riders, is only tested.
+- `m` never empties the board, and nor does any edit but `x`, `r` or `u`.
 - A day's best score is raised only by flying a cleared plan, never drops, and stays as it is once
   the answer has been shown. It's always the score of the kept plan, which is cleared, and which
   only a higher score replaces.

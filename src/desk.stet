@@ -247,10 +247,14 @@ pub fn Desk.show_answer(edit self) {
 }
 
 pub fn Desk.bring_back_best(edit self) {
-  claim @plan() == (@best?.plan else old @plan())
+  claim if @best is some(kept) and kept.plan.has_flights() {
+    @plan() == kept.plan
+  } else {
+    @draft == old @draft and @past.size == (old @past).size
+  }
 
   kept = @best else return
-  if kept.plan == @plan() { return }
+  if not kept.plan.has_flights() or kept.plan == @plan() { return }
   @remember()
   @draft = Draft { plan: kept.plan }
 }

@@ -210,7 +210,7 @@ test "each day keeps the first of its best plans that was flown before its answe
     var recalled = copy game
     _ = recalled.press("m")
     expect recalled.app.desk.plan()
-      == if best.get(number) is some(points) {
+      == if best.get(number) is some(points) and first_to_earn[(number, points)] != Plan {} {
         first_to_earn[(number, points)]
       } else {
         game.app.desk.plan()
