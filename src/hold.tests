@@ -67,6 +67,24 @@ test "w doesn't wait for a flight that the party can't be on" {
   expect screen_after(3, "g4{right}a4{left}w").contains("▸17:10 A→G")
 }
 
+test "neither w nor its advice waits for a flight from a runway that its plane can't use" {
+  // Tern takes Marchand from Conch Cay to Anselm, directly or by way of Esperance.
+  var game = Game(3)
+  before = game.press("{right}{each("ca1", "ce1a1")}{left}g1")
+  expect before.contains("▸16:00 A→G") and before.contains("1 not there")
+  expect before.contains("Marchand will be at Conch Cay, and this flight leaves from Anselm.")
+  expect game.press("w") == before
+}
+
+test "w waits for a flight that's grounded for any other reason" {
+  var game = Game(3)
+  game.expect_after("{right}e24++++{left}ea2", [
+    "no seats",
+    "Joseph won't land at Esperance until 16:39. Press w to leave after that.",
+  ])
+  game.expect_after("w", ["waits 8 min", "▸16:40 E→A 17:02"])
+}
+
 test "w doesn't wait for its own plane's later flight" {
   expect not screen_after(3, "ca1{up}1w").contains("waits")
 }
