@@ -76,6 +76,12 @@ test "neither w nor its advice waits for a flight from a runway that its plane c
   expect game.press("w") == before
 }
 
+test "w doesn't wait longer for a rider who would come back from such a runway" {
+  // Tern takes the ice to Conch Cay and back, and then Steel band to Esperance and back.
+  var game = Game(3)
+  game.expect_after("{right}ac3a3e4a4{left}g34w", ["▸17:10 A→G"])
+}
+
 test "w waits for a flight that's grounded for any other reason" {
   var game = Game(3)
   game.expect_after("{right}e24++++{left}ea2", [
@@ -104,8 +110,8 @@ test "if no one wait suits every rider, w waits for the last to come" {
 }
 
 // Three parties are seated at random, on routes among three islands so that they often meet.
-fn drawn_plan(edit rng: Rng) -> (Day, Plan) {
-  islands: List<Island> = [:anselm, :esperance, :diamant]
+fn drawn_plan(edit rng: Rng, third: Island) -> (Day, Plan) {
+  islands: List<Island> = [:anselm, :esperance, third]
   var today = fixtures.day_with([]), draft = Plan {}
   for _ in 0..3 {
     party = fixtures.party(1, 80, islands[rng.below(2)], :galleon)
@@ -150,9 +156,10 @@ fn Hold.loses_a_rider(self) -> Bool {
 
 test "w chooses the wait that the model finds by trying every minute" {
   set_time_limit(120s)
+  third: Island = each(:diamant, :conch_cay)  // Tern can't use Conch Cay.
   var rng = random.new(1), seen = Set<Text>()
   for _ in 0..10_000 {
-    (today, draft) = drawn_plan(edit rng)
+    (today, draft) = drawn_plan(edit rng, third)
     plane = Plane.all[rng.below(2)]
     at = rng.below(draft.route(plane).legs.size)
     (held, riders) =

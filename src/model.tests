@@ -140,12 +140,18 @@ pub fn fly(today: Day, draft: Plan) -> Flown {
   Flown { log: fleet[0].log + fleet[1].log, travelers, points }
 }
 
-// Whether the party gets onto this leg, and onto each of its flights before that.
+fn can_never_fly(flight: Flight) -> Bool {
+  allowance(flight.plane, flight.from) is none or allowance(flight.plane, flight.to) is none
+}
+
+// Whether the party gets onto this leg, and onto each of its flights before that. It never gets
+// past a flight that can never fly.
 pub fn really_boards(today: Day, take draft: Plan, plane: Plane, at: Size, id: PartyId) -> Bool {
   flights = fly(today, draft).log.map(entry => entry.flight)
   leaves = flights.filter(flight => flight.plane == plane)[at].leaves
   for each_plane in Plane.all {
     for i, flight in flights.filter(flight => flight.plane == each_plane) {
+      if flight.leaves < leaves and flight.riders.has(id) and can_never_fly(flight) { return false }
       if flight.leaves > leaves { draft.route(each_plane).legs[i].riders.clear() }
     }
   }
