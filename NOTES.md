@@ -42,7 +42,8 @@
 - Each flight is judged as if its riders made their other flights. So one wrong seat can mark a
   party's other flights too, and mending it clears them.
 - The game advises waiting for the other plane, and w waits for it, only if the party can really come
-  on it. Advice to wait names w.
+  on it. It can't if that flight, or one of its own before that, needs a runway that the plane can't
+  use. Advice to wait names w.
 - w replaces the selected flight's wait with the shortest that gets its riders aboard, which may be
   none. It passes over a rider whom no wait there would get aboard, who stays seated.
 - w changes no stop, seat or other wait, and is one change to undo. At a base, or if the wait is

@@ -42,6 +42,9 @@ To win the first day, type `b1a2`, →, `h3g4` and Enter. To have a party change
 flight of each, and press `w` on the second. A person who gets home scores 10, and a parcel 5. Every
 day can be won outright, and once you've flown it, `s` shows one way.
 
+`w` doesn't wait for a flight to or from a runway that its plane can't use, and nor are you advised
+to. A flight that's grounded for any other reason, such as its weight or seats, is still waited for.
+
 ## The logbook
 Each change is saved as you make it, so you can quit, press Ctrl-C or be cut off at any time. For
 each day, the logbook keeps the plan on the board, your best points with the first plan that earned
@@ -128,10 +131,9 @@ works out, and stop short of reading keys and drawing screens. They don't rule o
   tables or the generator that alters any day fails a test.
 - **The answers** are all tested to wait no more five-minute steps than they have to, and each
   made-up one to have a change of plane. Most of those days can also be won without one.
-- **That `w` waits for every rider that it can,** and for no flight that they'd miss, is tested
-  against a model that tries every minute, on thousands of plans. All 365 days are also won with `w`
-  in place of their answers' waits. It does wait for a flight that's grounded for another reason,
-  such as a runway that the plane can't use.
+- **That `w` waits for every rider that it can,** and for no flight that they'd miss or that has
+  no runway, is tested against a model that tries every minute, on thousands of plans. All 365 days
+  are also won with `w` in place of their answers' waits.
 - **The screens** are read for hundreds of drawn plans, and compared with a separate model that
   flies a day a minute at a time. That covers the board, the load and fuel lines, the travelers'
   marks, the radio, the results, the airfields and the advice to wait for the other plane. The

@@ -86,6 +86,14 @@ pub fn Hold.waits_for(self, id: PartyId) -> List<Wait> {
     .filter(wait => @gets_aboard(id, wait))
 }
 
+// A party doesn't come back from a flight that needs a runway its plane can't use.
+fn Hold.suits(self, id: PartyId, wait: Wait) -> Bool {
+  planned = @timetable(wait)
+  leaves = planned.flown_by(@plane)[@at].leaves
+  earlier = planned.flights().filter(ride => ride.carries(id) and ride.leaves < leaves)
+  @gets_aboard(id, wait) and earlier.all(ride => ride.has_runways())
+}
+
 // Passes over a rider whom no wait gets aboard. If no one wait suits all of the others, this is the
 // wait for the last of them to come.
 pub fn Hold.shortest_wait(self) -> Wait {
@@ -103,7 +111,7 @@ pub fn Hold.shortest_wait(self) -> Wait {
     for_the_last = max(for_the_last, soonest)
   }
 
-  choices.filter(wait => awaited.all(id => @gets_aboard(id, wait))).min() else for_the_last
+  choices.filter(wait => awaited.all(id => @suits(id, wait))).min() else for_the_last
 }
 
 // The rules of waiting, as the claims above state them.

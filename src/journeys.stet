@@ -114,7 +114,8 @@ pub fn miss(flight: Flight, party: Party, id: PartyId, flights: [Flight]) -> Mis
 }
 
 // The flights that really bring the party to the island that this one leaves, however long it's
-// held there. So the party makes each of them, and all of its flights before that.
+// held there. So the party makes each of them, and all of its flights before that, and none of
+// those needs a runway that its plane can't use.
 pub fn feeders(flight: Flight, party: Party, id: PartyId, flights: [Flight]) -> List<Flight> {
   claim every feeder in result {
     flights.has(feeder)
@@ -127,8 +128,8 @@ pub fn feeders(flight: Flight, party: Party, id: PartyId, flights: [Flight]) -> 
     other.carries(id) and (other.plane != flight.plane or other.leaves < flight.leaves)
   })
 
-  missed = rides.filter(ride => miss(ride, party, id, rides) is not none)
-  rides.filter(ride => ride.to == flight.from and missed.all(other => other.leaves > ride.lands))
+  broken = rides.filter(ride => not ride.has_runways() or miss(ride, party, id, rides) is not none)
+  rides.filter(ride => ride.to == flight.from and broken.all(other => other.leaves > ride.lands))
 }
 
 pub spec fn misses_nothing(party: Party, id: PartyId, flights: [Flight]) -> Bool {

@@ -20,6 +20,8 @@ pub data Flight {
 
 pub fn Flight.carries(self, party: PartyId) -> Bool { @riders.has(party) }
 
+pub fn Flight.has_runways(self) -> Bool { @plane.can_use(@from) and @plane.can_use(@to) }
+
 pub fn Flight.burn(self) -> Int { @plane.burn(@from, @to) }
 
 // What's aboard beyond this flight's burn and the reserve.
