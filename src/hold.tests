@@ -109,6 +109,25 @@ test "if no one wait suits every rider, w waits for the last to come" {
   game.expect_after("{right}w", ["▸17:33 E→G", " 0 of 115 points"])
 }
 
+const hold_tern = "Tern leaves Esperance too soon for Ice. Press w on that flight."
+
+test "if the other plane leaves too soon for a party, she's told to hold that flight" {
+  var game = Game(3)
+  game.expect_after("{right}eg3{left}e34w", ["▸17:10 A→E", hold_tern])
+  expect game.press("").count("3 not there") == 2
+  game.expect_after("{right}w", ["waits 64 min", "▸17:33 E→G 17:52"])
+  expect not game.press("").contains("grounded")
+}
+
+test "she's told so too if the party would be in the air, but not if it isn't ready" {
+  var game = Game(3)
+  game.expect_after("{right}eg3{left}e3+++++++", ["▸16:35 A→E", hold_tern])
+  game.expect_after("{right}w", ["waits 29 min"])
+  game.expect_after("r{left}e4{right}eg4{left}", [
+    "Steel band won't be ready until 17:10. Let them off Tern, then press w.",
+  ])
+}
+
 // Three parties are seated at random, on routes among three islands so that they often meet.
 fn drawn_plan(edit rng: Rng, third: Island) -> (Day, Plan) {
   islands: List<Island> = [:anselm, :esperance, third]
