@@ -8,6 +8,7 @@ import ./model { Entry, Flown, Traveler, really_boards, worth }
 import ./planes { Plane, allowance }
 import ./player { Game, down, left, right, up }
 import ./status
+import ./timetable { Flight }
 
 // The narrowest screen, so that anything that's cut off shows, and too tall to scroll.
 const columns = 80
@@ -208,6 +209,62 @@ test "she's told to wait for the other plane just when that gets the party aboar
       helps += 1
     } else {
       expect not line.contains("won't land")
+      is_futile += 1
+    }
+  }
+
+  expect helps > 100 and is_futile > 100
+}
+
+// The party's flights on the other plane on which w gets it aboard both that and the selected one.
+fn flights_that_w_mends(desk: Desk, id: PartyId) -> List<Flight> {
+  (plane, other) = (desk.plane(), desk.plane().other())
+  var found = List<Flight>(), trying = copy desk
+  trying.select_plane(other)
+  while trying.selected(other) > 0 { trying.select_earlier() }
+  for at, flight in desk.timetable().flown_by(other) {
+    trying.select_later()
+    var held = copy trying
+    held.wait_for_riders()
+    if flight.carries(id)
+        and really_boards(desk.day(), held.plan(), other, at, id)
+        and really_boards(desk.day(), held.plan(), plane, desk.selected(plane) - 1, id) {
+      found.push(flight)
+    }
+  }
+
+  found
+}
+
+// A second party is seated too, since w also waits for that one.
+fn with_company(edit rng: Rng, take desk: Desk, id: PartyId) -> Desk {
+  plane = desk.plane()
+  for each_plane in [plane.other(), plane] {
+    desk.select_plane(each_plane)
+    if rng.chance(0.3) { desk.toggle_party((id + rng.between(1, 3)) % 4) }
+  }
+
+  desk
+}
+
+test "she's told to hold the other plane just when w there gets the party aboard both flights" {
+  set_time_limit(120s)
+  empty = Desk(calendar.puzzle_for(3))
+  var rng = random.new(7), helps = 0, is_futile = 0
+  for _ in 0..30_000 {
+    id = rng.below(4)
+    desk = with_company(edit rng, drawn_connection(edit rng, empty, id), id)
+    (line, name) = (copy status.lines(desk)[0].text, copy desk.day().parties[id].name)
+    if not line.starts_with("{name} will be") and not line.contains("too soon for {name}") {
+      continue
+    }
+
+    if flights_that_w_mends(desk, id).first() is some(early) {
+      expect line
+        == "{early.plane.title} leaves {early.from.title} too soon for {name}. Press w on that flight."
+      helps += 1
+    } else {
+      expect line.starts_with("{name} will be")
       is_futile += 1
     }
   }
