@@ -1,12 +1,9 @@
 # Notes
 
 ## Open questions
-- What should w do if no one wait suits all of a flight's riders? Holding it for one party can take
-  it past another's flight on the other plane. For now it waits for the last to come, and the other
-  party is marked until that flight is held too.
-- Should w wait for a party whose flight on the other plane leaves before the party is ready? No wait
-  at this stop would clear its mark, so for now w passes over it, and the game advises letting it off
-  the other plane first.
+- Should the advice say "too late" where w mends a connection by shortening the other plane's wait?
+  For now it says "too soon" whenever w on that flight would help. On day 3, type → `e2`, `+` ten
+  times, and ← `ea2g2`. Tern is held too long, yet it "leaves Galleon too soon for Joseph".
 
 ## Rules that must always hold
 1. No plane takes off overweight: its fuel, people and parcels fit what that runway allows.
@@ -44,8 +41,14 @@
 - The game advises waiting for the other plane, and w waits for it, only if the party can really come
   on it. It can't if that flight, or one of its own before that, needs a runway that the plane can't
   use. Advice to wait names w.
+- In place of "will be at" or "will be on another flight", the game says that the other plane leaves
+  "too soon" just when w on one of the party's flights there would get it aboard both that flight
+  and the selected one. It names the earliest. The party has to make its flights before those, too.
 - w replaces the selected flight's wait with the shortest that gets its riders aboard, which may be
   none. It passes over a rider whom no wait there would get aboard, who stays seated.
+- If no one wait suits every rider, w waits for the last to come.
+- w passes over a party whose flight on the other plane leaves before it's ready, and the game
+  advises letting it off that plane first.
 - w changes no stop, seat or other wait, and is one change to undo. At a base, or if the wait is
   already right, it does nothing. The wait doesn't adjust itself afterward.
 - + and - step five minutes from whatever the wait is, and - removes a wait of under five.

@@ -136,9 +136,9 @@ works out, and stop short of reading keys and drawing screens. They don't rule o
   are also won with `w` in place of their answers' waits.
 - **The screens** are read for hundreds of drawn plans, and compared with a separate model that
   flies a day a minute at a time. That covers the board, the load and fuel lines, the travelers'
-  marks, the radio, the results, the airfields and the advice to wait for the other plane. The
-  chart, the help and the wording of other faults have only examples. The model also checks the
-  times, fuel and points of thousands of plans.
+  marks, the radio, the results, the airfields, and the advice to wait for the other plane or to
+  hold it. The chart, the help and the wording of other faults have only examples. The model also
+  checks the times, fuel and points of thousands of plans.
 - **Keys, undo, where a wait goes when its stop moves, keeping each day's stars** as the days turn,
   **and asking before you quit** are tested, mostly with drawn keys and routes.
 - **That each change is saved before it's shown** is tested with drawn keys, and on a simulated

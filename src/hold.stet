@@ -99,6 +99,10 @@ fn Hold.suits(self, id: PartyId, wait: Wait) -> Bool {
 pub fn Hold.shortest_wait(self) -> Wait {
   claim result == 0 or @is_needed(result)
 
+  // This only saves time, since the advice asks about every flight that a party is on.
+  riders = @plan.route(@plane).legs[@at].riders
+  if riders.all(id => @gets_aboard(id, 0) or @waits_for(id).is_empty()) { return 0 }
+
   var awaited = List<PartyId>(), choices = List<Wait>(), for_the_last: Wait = 0
   for id in 0..@day.parties.size {
     invariant every wait in choices { @is_needed(wait) }
@@ -112,6 +116,14 @@ pub fn Hold.shortest_wait(self) -> Wait {
   }
 
   choices.filter(wait => awaited.all(id => @suits(id, wait))).min() else for_the_last
+}
+
+// Whether w here gets the party aboard both this flight and that one of the other plane's.
+pub fn Hold.connects_with(self, other: Flight, id: PartyId) -> Bool {
+  planned = @timetable(@shortest_wait())
+  [other, planned.flown_by(@plane)[@at]].all(
+    flight => journeys.really_boards(flight, @day.parties[id], id, planned.flights())
+  )
 }
 
 // The rules of waiting, as the claims above state them.

@@ -132,6 +132,14 @@ pub fn feeders(flight: Flight, party: Party, id: PartyId, flights: [Flight]) -> 
   rides.filter(ride => ride.to == flight.from and broken.all(other => other.leaves > ride.lands))
 }
 
+// The party makes this flight and all of its earlier ones, none of which needs a runway that its
+// plane can't use.
+pub fn really_boards(flight: Flight, party: Party, id: PartyId, flights: [Flight]) -> Bool {
+  earlier = flights.filter(ride => ride.carries(id) and ride.leaves < flight.leaves)
+  miss(flight, party, id, flights) is none
+    and earlier.all(ride => ride.has_runways() and miss(ride, party, id, flights) is none)
+}
+
 pub spec fn misses_nothing(party: Party, id: PartyId, flights: [Flight]) -> Bool {
   every flight in flights {
     if flight.carries(id) { miss(flight, party, id, flights) is none }

@@ -58,25 +58,30 @@ fn explain(desk: Desk, flights: [Flight], flight: Flight, fault: Fault) -> Text 
     :tank_too_small => "The next pump is too far: {plane.title}'s tank holds {plane.tank} kg."
     :too_few_seats => "{clearance.seats_taken(today, flight)} people don't fit in {plane.seats} seats, and a party can't be split."
     :overweight(excess) => "{excess} kg overweight: {weights(today, flight)}."
-    :missed(id, miss) => "{today.parties[id].name} {excuse(desk, id, miss, flights, flight)}"
+    :missed(id, miss) => excuse(desk, id, miss, flights, flight)
   }
 }
 
 fn excuse(desk: Desk, id: PartyId, miss: Miss, flights: [Flight], flight: Flight) -> Text {
+  party = desk.day().parties[id]
+
   // If the other plane brings them here too late, that says more than where they are meanwhile.
-  feeders = journeys.feeders(flight, desk.day().parties[id], id, flights)
+  feeders = journeys.feeders(flight, party, id, flights)
   if feeders.first_where(feeder => feeder.lands >= flight.leaves) is some(late) {
-    return "won't land at {flight.from.title} until {clock(late.lands)}. Press w to leave after that."
+    return "{party.name} won't land at {flight.from.title} until {clock(late.lands)}. Press w to leave after that."
+  }
+
+  if miss is not :not_ready(_) and desk.flight_to_hold(flight, id) is some(early) {
+    return "{early.plane.title} leaves {early.from.title} too soon for {party.name}. Press w on that flight."
   }
 
   match miss {
     :elsewhere(island) =>
-      "will be at {island.title}, and this flight leaves from {flight.from.title}."
+      "{party.name} will be at {island.title}, and this flight leaves from {flight.from.title}."
     :not_ready(time) if desk.can_wait_for(id) =>
-      "won't be ready until {clock(time)}. Press w to wait."
+      "{party.name} won't be ready until {clock(time)}. Press w to wait."
     // By then, they're seated on a flight of the other plane that has left.
-    :not_ready(time) =>
-      "won't be ready until {clock(time)}. Let them off {flight.plane.other().title}, then press w."
-    :in_the_air(until) => "will be on another flight until {clock(until)}."
+    :not_ready(time) => "{party.name} won't be ready until {clock(time)}. Let them off {flight.plane.other().title}, then press w."
+    :in_the_air(until) => "{party.name} will be on another flight until {clock(until)}."
   }
 }

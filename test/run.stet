@@ -49,6 +49,10 @@ fn play_a_year_until_killed() {
   terminal.add("n\x1b[Ca{"e3a3".repeat(50)}\x1b[Dg34w".bytes)
   wait_for(terminal, edit screen, "▸17:26 A→G")
 
+  // The advice has to try w on each of those flights, to find that the last leaves too soon.
+  terminal.add("r\x1b[Ca{"e3a3".repeat(50)}eg3\x1b[D{"ea".repeat(55)}e3".bytes)
+  wait_for(terminal, edit screen, "Tern leaves Esperance too soon for Ice.")
+
   // The built program makes up the same day as the tests do.
   terminal.add("r{"n".repeat(37)}".bytes)
   wait_for(terminal, edit screen, "Day 40: End of term")
