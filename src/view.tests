@@ -2,6 +2,7 @@
 import ./calendar { DayNumber }
 import ./plan { Route }
 import ./player { Game, down, escape, left, right, screen_after, up }
+import ./day
 
 test "an island's letter adds a stop after the selected one" {
   expect screen_after(1, "b").contains("▸16:45 A→B 17:06")
@@ -172,6 +173,16 @@ test "the radio says so if a party gets home too late to score" {
   var game = Game(1)
   _ = game.press("{right}h++g4++\r")
   expect game.watch(68).contains("17:53  Tern brings Dr Singh home to Galleon after dark.")
+}
+
+test "a call that's too long drops names, and still says that it's after dark" {
+  (columns, names) =
+    each((80, "Castillo and 3 more"), (100, "Castillo, Da Silva, Isaacs, Generator"))
+  var game = Game(305, (columns, 24))
+  _ = game.press("cb8g78a378e1378\r")
+  screen = game.watch(day.at(18, 32) - game.app.desk.day().opens)
+  expect screen.contains("18:32  Pelican brings {names} home to Esperance after dark.")
+  expect screen.contains("18:10  Pelican leaves Anselm with Castillo, Da Silva, Isaacs, Generator.")
 }
 
 test "the radio doesn't bring a party home if it's carried on" {
