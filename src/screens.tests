@@ -2,11 +2,14 @@
 import random { Rng }
 import ./calendar
 import ./day { Day, Party, PartyId, clock }
-import ./desk { Desk }
+import ./desk { Desk, Page }
+import ./fixtures
 import ./islands { Island }
 import ./model { Entry, Flown, Traveler, really_boards, worth }
+import ./plan { Leg, Plan }
 import ./planes { Plane, allowance }
 import ./player { Game, down, left, right, up }
+import ./puzzle { Puzzle }
 import ./status
 import ./timetable { Flight }
 
@@ -390,4 +393,54 @@ test "the radio calls each takeoff and landing on time, and brings home those wh
   }
 
   expect late > 0
+}
+
+// Of all the ways to drop names from the end, this keeps the most that fit.
+fn fullest_call(width: Int, start: Str, riders: [Text], end: Str) -> Text {
+  for dropped in 0..riders.size {
+    more = if dropped == 0 { "" } else { " and {dropped} more" }
+    line = "{start}{riders[..riders.size - dropped].join(", ")}{more}{end}"
+    if line.char_count() <= width { return line }
+  }
+
+  panic("even one name doesn't fit")
+}
+
+// Parcels with drawn names all fly from one island to another, by day or after dark.
+test "at any width, a call keeps its ending, and as many names as fit" {
+  set_time_limit(120s)
+  var rng = random.new(8), shortened = 0
+  for _ in 0..2000 {
+    (width, is_late) = (rng.between(80, 160), rng.chance(0.5))
+    riders =
+      List.filled_by(rng.between(1, 9), _ => "{"Steel band".first_bytes(rng.between(3, 10))}")
+    today = fixtures.day_with(riders.map(name => Party {
+      ..fixtures.party(0, 20, :anselm, :esperance),
+      name,
+    }))
+
+    leg = fixtures.leg(
+      :esperance,
+      List.filled_by(riders.size, id => id),
+      if is_late { 180 } else { 0 },
+    )
+    answer = Plan { pelican: fixtures.route([Leg { ..leg, wait: 0 }]) }
+    set = Puzzle { title: "", brief: "", day: today, answer }
+    var game = Game(1, (width, 24))
+    game.app.desk = Desk.restore(set, Page { plan: Plan { pelican: fixtures.route([leg]) } })
+      else panic("the riders are the day's")
+    flight = game.model().log[0].flight
+    game.app.fly()
+    for _ in today.opens..flight.lands { game.app.pass_a_minute() }
+
+    ending = if is_late { " home to Esperance after dark." } else { " home to Esperance." }
+    expected = [
+      fullest_call(width, " {clock(flight.leaves)}  Pelican leaves Anselm with ", riders, "."),
+      fullest_call(width, " {clock(flight.lands)}  Pelican brings ", riders, ending),
+    ]
+    expect game.press("").lines()[18..20].map(line => "{line.trim_end()}") == expected
+    shortened += expected.count(line => line.contains(" more"))
+  }
+
+  expect shortened > 100
 }
