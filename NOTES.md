@@ -26,6 +26,7 @@
 13. The game touches no file but its logbook and the lock. A save goes by way of a hidden file beside
     the logbook.
 14. The game never overwrites a file that something else changed before the save began.
+15. At any size that the game allows, a call that brings parties home after dark says so.
 
 ## Other rules
 - Someone who lands at a lit airport after sunset is shown as home after dark, and scores nothing.
@@ -86,3 +87,5 @@
   has a change of plane.
 - The radio brings a party home only on the landing that ends its day there, and says so if that's
   after dark.
+- A call that's too long, for a takeoff or a landing, drops as few names from the end as it must, and
+  says "and 3 more", or however many.

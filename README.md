@@ -139,6 +139,7 @@ works out, and stop short of reading keys and drawing screens. They don't rule o
   marks, the radio, the results, the airfields, and the advice to wait for the other plane or to
   hold it. The chart, the help and the wording of other faults have only examples. The model also
   checks the times, fuel and points of thousands of plans.
+- **That a call keeps its ending,** such as "after dark", is tested with drawn names and widths.
 - **Keys, undo, where a wait goes when its stop moves, keeping each day's stars** as the days turn,
   **and asking before you quit** are tested, mostly with drawn keys and routes.
 - **That each change is saved before it's shown** is tested with drawn keys, and on a simulated

@@ -15,10 +15,11 @@ pub const minute = 100ms
 
 const radio_rows = 5
 const sky_columns = 48
+const time_columns = " 00:00  ".size
 
 data Call { time: Time, line: Run }
 
-pub fn show(edit app: App, flown: Cleared, now: Time) {
+pub fn show(edit app: App, flown: Cleared, now: Time, columns: Int) {
   ui.styled_text(sky(flown.day, now), wraps: false)
   ui.canvas((edit frame) => {
     flights = flown.timetable.flights().filter(flight => flight.leaves <= now)
@@ -29,7 +30,8 @@ pub fn show(edit app: App, flown: Cleared, now: Time) {
   })
 
   ui.column(height: :fixed(radio_rows), () => {
-    for call in radio(flown).filter(each => each.time <= now).last_items(radio_rows) {
+    calls = radio(flown, columns - time_columns)
+    for call in calls.filter(each => each.time <= now).last_items(radio_rows) {
       ui.label(" {clock(call.time)}  {call.line.text}", style: call.line.style)
     }
   })
@@ -74,34 +76,57 @@ fn position(flown: Cleared, plane: Plane, now: Time) -> Track {
   Track { from: base, to: base, style: look.livery(plane) }
 }
 
-// Every call of the day, in order.
-fn radio(flown: Cleared) -> List<Call> {
+// Every call of the day, in order. `room` is the columns that each may take.
+fn radio(flown: Cleared, room: Int) -> List<Call> {
   flights = flown.timetable.flights()
   outcomes = List.filled_by(flown.day.parties.size, id => score.outcome(flown.day, flights, id))
   flights
-    .flat_map(flight => [takeoff(flown.day, flight), landing(flown.day, flight, outcomes)])
+    .flat_map(flight => [
+      takeoff(flown.day, flight, room),
+      landing(flown.day, flight, outcomes, room),
+    ])
     .sorted_by(call => call.time)
 }
 
-fn names(today: Day, ids: [PartyId]) -> Text { ids.map(id => today.parties[id].name).join(", ") }
+fn first_names(today: Day, ids: [PartyId], kept: Int) -> Text {
+  names = ids[..kept].map(id => today.parties[id].name).join(", ")
+  if kept < ids.size { "{names} and {ids.size - kept} more" } else { names }
+}
 
-fn takeoff(today: Day, flight: Flight) -> Call {
-  load = if flight.riders.is_empty() { "empty" } else { "with {names(today, flight.riders)}" }
-  Call {
-    time: flight.leaves,
-    line: run("{flight.plane.title} leaves {flight.from.title} {load}.", look.livery(flight.plane)),
+// Names as many of the parties as fit between a call's start and its end, and at least one.
+fn with_names(today: Day, start: Str, ids: [PartyId], end: Str, room: Int) -> Text {
+  spare = room - start.size - end.size
+  var kept = ids.size
+
+  // The whole list is tried first, since "and 1 more" can be longer than the last name.
+  if first_names(today, ids, kept).size > spare {
+    kept = 1
+    while kept < ids.size and first_names(today, ids, kept + 1).size <= spare { kept += 1 }
   }
+
+  "{start}{first_names(today, ids, kept)}{end}"
+}
+
+fn takeoff(today: Day, flight: Flight, room: Int) -> Call {
+  start = "{flight.plane.title} leaves {flight.from.title}"
+  text = if flight.riders.is_empty() {
+    "{start} empty."
+  } else {
+    with_names(today, "{start} with ", flight.riders, ".", room)
+  }
+
+  Call { time: flight.leaves, line: run(text, look.livery(flight.plane)) }
 }
 
 // The score decides who is home, since a party may be late, or be carried on again.
-fn landing(today: Day, flight: Flight, outcomes: [Outcome]) -> Call {
+fn landing(today: Day, flight: Flight, outcomes: [Outcome], room: Int) -> Call {
   (name, island) = (flight.plane.title, flight.to.title)
   home = flight.riders.filter(id => outcomes[id] == :home(flight.lands))
   late = flight.riders.filter(id => outcomes[id] == :home_after_dark(flight.lands))
   line = if not home.is_empty() {
-    run("{name} brings {names(today, home)} home to {island}.", look.good)
+    run(with_names(today, "{name} brings ", home, " home to {island}.", room), look.good)
   } else if not late.is_empty() {
-    run("{name} brings {names(today, late)} home to {island} after dark.", look.bad)
+    run(with_names(today, "{name} brings ", late, " home to {island} after dark.", room), look.bad)
   } else {
     run(
       "{name} lands at {island}, with {flight.fuel - flight.burn()} kg of fuel.",

@@ -21,7 +21,7 @@ pub fn show(edit app: App) {
         :planning => planning.show(edit app, columns, if app.is_saved() { rows } else { rows - 1 })
         :help => help.show(edit app)
         :year(selected) => year.show(edit app, selected)
-        :flying(flown, now) => flying.show(edit app, flown, now)
+        :flying(flown, now) => flying.show(edit app, flown, now, columns)
         :results(flown) => results.show(edit app, flown)
       }
     }
