@@ -18,7 +18,8 @@
    they were last saved.
 9. A day's best is always the score of its kept plan, which keeps every rule of flying. No logbook,
    however altered, crashes the game or gets a faulty plan flown.
-10. Restarting never lowers a best, and never lets a day earn more once its answer was shown.
+10. Restarting never lowers a best, and never lets a day earn more once its answer was shown. But an
+    answer that's seen while saves fail is forgotten with the other unsaved changes.
 11. After w, everyone that it waited for makes that flight, and a minute's less waiting would leave
     one of them behind.
 12. A logbook that an earlier version saved or opened still opens, with every plan and best as it
@@ -79,7 +80,8 @@
 - So that an altered logbook can't crash the game, one of over 8 MB is neither opened nor saved, and
   a wait is at most a billion minutes. A full year takes under 100 KB.
 - A running game locks an empty FILE.lock beside its logbook, which stays there afterward. The game
-  won't start if it can't make that file. A link to a logbook counts as the same logbook.
+  won't start if it can't make that file. Only a symbolic link to a logbook counts as the same
+  logbook. A hard link is a copy.
 - A day that was never flown is untouched again once its board is empty.
 - A day can still earn more stars if it has fewer than three, and its answer hasn't been shown.
 - A day is the same for everyone, and day 1 follows day 365.
