@@ -100,7 +100,7 @@ pub fn Hold.shortest_wait(self) -> Wait {
   claim result == 0 or @is_needed(result)
 
   // This only saves time, since the advice asks about every flight that a party is on.
-  riders = @plan.route(@plane).legs[@at].riders
+  riders = Set.of(@plan.route(@plane).legs[@at].riders)
   if riders.all(id => @gets_aboard(id, 0) or @waits_for(id).is_empty()) { return 0 }
 
   var awaited = List<PartyId>(), choices = List<Wait>(), for_the_last: Wait = 0

@@ -173,6 +173,14 @@ test "any plan in a logbook is refused, or else is flown only if the model allow
   expect game.app.desk.best?.points == if flown.keeps_the_rules() { flown.points } else { none }
 }
 
+test "a party that's listed many times is asked about once by w, and leaves a call its ending" {
+  var game = Game.load(with_first_page(Page {
+    plan: by_pelican([leg(:bellerive, List.filled(200_000, Size(0)))]),
+  }))
+
+  expect game.press("{down}w\r").contains("Baptiste, Baptiste, Baptiste and 199997 more.")
+}
+
 test "a party that's listed twice on a flight weighs and scores once" {
   var game = Game.load(with_first_page(Page { plan: by_pelican([leg(:bellerive, [0, 0])]) }))
   expect game.press(down) == screen_after(1, "b1")
