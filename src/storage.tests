@@ -294,6 +294,16 @@ test "a backup that's copied in during a game is left alone" with scenarios {
     write_file("year", backup)
     press(game, "1", "30 of 65 points")
     expect screen(game).contains(left_alone)
+    for (keys, text) in [
+      ("?", "Island Hopper Day"),
+      ("\ry", "The year:"),
+      ("\r\r", "skip to"),
+      ("\r", "the sun set"),
+    ] {
+      press(game, keys, text)
+      expect screen(game).contains(left_alone)
+    }
+
     quit_unsaved(game)
     expect read_file_bytes("year") == backup
     expect screen(start()).contains("Day 1: First rounds ★★★")
