@@ -45,7 +45,8 @@
   use. Advice to wait names w.
 - In place of "will be at" or "will be on another flight", the game says that the other plane leaves
   "too soon" just when w on one of the party's flights there would get it aboard both that flight
-  and the selected one. It names the earliest. The party has to make its flights before those, too.
+  and the selected one. It names the earliest, even if that's grounded for another reason. The party
+  has to be able to make its flights before those, too.
 - w replaces the selected flight's wait with the shortest that gets its riders aboard, which may be
   none. It passes over a rider whom no wait there would get aboard, who stays seated.
 - If no one wait suits every rider, w waits for the last to come.

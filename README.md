@@ -99,7 +99,8 @@ For any plan at all:
   wait, a minute less would leave a rider behind. That this rider makes the flight is checked on
   every press, supposing that they make their other flights. That `w` waits at all, and long enough
   for the other riders, is only tested.
-- `m` never empties the board, and nor does any edit but `x`, `r` or `u`.
+- `m` never empties the board, and nor does any edit but `x`, `r` or `u`. `s` puts a winning plan
+  in place of yours.
 - A day's best score is raised only by flying a cleared plan, never drops, and stays as it is once
   the answer has been shown. It's always the score of the kept plan, which is cleared, and which
   only a higher score replaces.
@@ -111,8 +112,8 @@ For the logbook:
 - Each day in it is checked as it's read. The day is accepted exactly if its riders are that day's
   travelers, and its best plan is cleared and earns the points that it lists.
 - The file is only ever replaced whole. That a failed save shows "Not saved" is only tested.
-- A save replaces the file only after reading it, and asking whether those bytes are the game's own.
-  That the answer is right, and that a link is left alone, is only tested.
+- Every save first asks whether what it would replace is the game's own, and stops if it isn't. That
+  the answer is right, and that a link is left alone, is only tested.
 - The game opens only the logbook that you named, or else ~/.island-hopper, and locks the FILE.lock
   beside it. It touches a file otherwise only when it saves, by way of a hidden file. That the file
   which a save reads and replaces is the logbook is only tested.

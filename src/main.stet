@@ -112,3 +112,7 @@ fn lock_for(book: Path) -> Path { "{book}.lock" }
 claim never uses file_details.metadata except [storage.LogbookFile.check]
 claim never uses file_changes.snapshot except [storage.LogbookFile.check]
 claim never uses Snapshot.replace_if_unchanged except [storage.LogbookFile.write]
+
+// Only a save calls them.
+claim never uses storage.LogbookFile.check except [storage.LogbookFile.save]
+claim never uses storage.LogbookFile.write except [storage.LogbookFile.save]
