@@ -256,3 +256,16 @@ test "the arrows go from plane to plane, and each keeps its own selection" {
   expect game.press("ba{up}{right}h").contains("▸16:45 G→H")
   expect game.press(left).contains("▸16:45 A→B")
 }
+
+test "= holds a flight as + does, and Backspace and Delete remove a stop as x does" {
+  (backspace, delete) = ("\x7f", "\x1b[3~")
+  var game = Game(1)
+  game.expect_after("", [
+    "Pelican is at Anselm. Press an island's letter to add a stop.",
+    "It burns 3 kg of fuel a minute, holds 420 kg, and keeps 30 minutes in reserve.",
+  ])
+  game.expect_after("b1=", ["waits 5 min at Anselm", "16:50 A→B 17:11"])
+  expect game.press("a{backspace}") == screen_after(1, "b1=")
+  expect game.press(delete) == screen_after(1, "")
+  game.expect_after("uu", [" 16:50 A→B 17:11", "▸17:21 B→A 17:42"])
+}

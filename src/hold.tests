@@ -8,11 +8,6 @@ import ./model
 import ./player { Game, down, left, right, screen_after, up }
 import ./puzzle
 
-fn Game.expect_after(edit self, keys: Str, texts: [Str]) {
-  screen = @press(keys)
-  for text in texts { expect screen.contains(text) }
-}
-
 test "w waits until a party is ready, as one change that u undoes" {
   var game = Game(3)
   game.expect_after("g4w", ["waits 70 min at Anselm", "17:10 A→G 17:47", "60 of 115 points"])
@@ -35,6 +30,14 @@ test "a wait doesn't adjust itself, and w removes it once it isn't needed" {
   game.expect_after("c3ag4w{up}{up}+", ["waits 4 min", "17:15 A→G", " 5 of 115 points"])
   game.expect_after("{down}{down}w", ["waits 5 min", "17:11 A→G 17:48", "65 of 115 points"])
   expect game.press("").count("waits") == 1
+}
+
+test "[ and then ] can drop a seat and a wait, and u brings them back" {
+  var game = Game(3)
+  game.expect_after("c3ag4w", ["65 of 115 points"])
+  game.expect_after("[]", ["▸17:06 A→G 17:43", " 5 of 115 points"])
+  expect game.press("") == screen_after(3, "c3ag")
+  game.expect_after("uu", ["waits 4 min", "65 of 115 points"])
 }
 
 test "w shortens a wait that's too long" {
@@ -65,6 +68,16 @@ test "w doesn't wait for a flight that the party can't be on" {
   expect not screen_after(1, "b1{right}a1{left}w").contains("waits")
   expect not screen_after(3, "g1{right}a1{left}w").contains("waits")
   expect screen_after(3, "g4{right}a4{left}w").contains("▸17:10 A→G")
+}
+
+test "w waits for a party that the other plane takes too early, if it lands on their own island" {
+  var game = Game(3)
+  game.expect_after("g4{right}a4{left}w", [
+    "waits 70 min at Anselm",
+    "▸17:10 A→G 17:47",
+    "1 flight grounded",
+  ])
+  game.expect_after("\r", ["▸16:00 G→A"])
 }
 
 test "neither w nor its advice waits for a flight from a runway that its plane can't use" {
@@ -126,6 +139,15 @@ test "she's told so too if the party would be in the air, but not if it isn't re
   game.expect_after("r{left}e4{right}eg4{left}", [
     "Steel band won't be ready until 17:10. Let them off Tern, then press w.",
   ])
+}
+
+test "she's told that the other plane leaves too soon even where w shortens its wait" {
+  var game = Game(3)
+  game.expect_after("{right}e2{"+".repeat(10)}{left}ea2g2", [
+    "Tern leaves Galleon too soon for Joseph. Press w on that flight.",
+  ])
+  game.expect_after("{right}w", ["▸16:00 G→E 16:19"])
+  expect not game.press("").contains(each("waits", "grounded"))
 }
 
 // Three parties are seated at random, on routes among three islands so that they often meet.

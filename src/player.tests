@@ -52,6 +52,12 @@ pub fn Game.press(edit self, keys: Str) -> Text {
   @frame().text()
 }
 
+// Types the keys, and expects each of the texts to be on the screen.
+pub fn Game.expect_after(edit self, keys: Str, texts: [Str]) {
+  screen = @press(keys)
+  for text in texts { expect screen.contains(text) }
+}
+
 // Lets some of the day's minutes pass, and returns the text on the screen.
 pub fn Game.watch(edit self, minutes: Int) -> Text {
   for _ in 0..minutes {

@@ -9,7 +9,7 @@ import server/scenarios {
 import ./desk { Best, Page }
 import ./main
 import ./plan { Leg, Plan, Route }
-import ./player { Game, left, right, up }
+import ./player { Game, down, escape, left, right, screen_after, up }
 
 fn screen(game: HostProcess) -> Text {
   var pane = tui.Pane.new(80, 24, 0)
@@ -126,6 +126,24 @@ test "a second game is kept out, by any name, until the first is killed" with sc
     quit(start("--logbook another"))
     first.signal(:kill)
     quit(start())
+  })
+}
+
+test "a hard link to a logbook is a copy, which a second game can play on" with scenarios {
+  scenarios.run(main.main, autostart: false, () => {
+    earlier = start()
+    press(earlier, "b", "A→B 17:06")
+    quit(earlier)
+    make_hard_link("year", "link")
+
+    (first, second) = (start(), start("--logbook link"))
+    press(second, "{down}1", "30 of 65 points")
+    expect not screen(second).contains("Not saved")
+    quit(first)
+    quit(second)
+
+    expect screen(start("--logbook link")).contains("30 of 65 points")
+    expect screen(start()) == screen_after(1, "b{up}")
   })
 }
 
@@ -280,6 +298,10 @@ fn make_link(target: Path, at: Path) {
   main_host().run_function(() => file_details.make_symlink(target, at) catch e { panic("{e}") })
 }
 
+fn make_hard_link(from: Path, at: Path) {
+  main_host().run_function(() => file_details.make_hard_link(from, at) catch e { panic("{e}") })
+}
+
 // `remove_file` doesn't remove a link or a folder.
 fn unlink(path: Path) {
   main_host().run_function(() => io.remove(path) catch e { panic("{e}") })
@@ -307,6 +329,26 @@ test "a backup that's copied in during a game is left alone" with scenarios {
     quit_unsaved(game)
     expect read_file_bytes("year") == backup
     expect screen(start()).contains("Day 1: First rounds ★★★")
+  })
+}
+
+test "an answer that's seen while saves fail is forgotten" with scenarios {
+  scenarios.run(main.main, autostart: false, () => {
+    first = start()
+    press(first, "b1\r\r", "☆☆☆  30 of 65 points")
+    backup = read_file_bytes("year") else panic("it was saved")
+    write_file("year", "hello")
+    press(first, "s", "65 of 65 points")
+    answer = screen(first)
+    expect answer.contains(left_alone)
+    press(first, "q", "Quit?")
+    press(first, escape, answer)
+    quit_unsaved(first)
+
+    write_file("year", backup)
+    game = start()
+    expect screen(game) == screen_after(1, "b1\r\r\r{up}")
+    press(game, "{down}a2{right}h3g4\r\r\r", "First rounds ★★★")
   })
 }
 

@@ -142,6 +142,16 @@ test "flying the day shows who got home, and the score" {
   expect screen.contains("★★★  65 of 65 points")
 }
 
+test "Esc leaves each screen, and the verdict follows the stars" {
+  var game = Game(1)
+  expect game.press("b1?{escape}") == screen_after(1, "b1")
+  game.expect_after("\r{escape}", ["☆☆☆  30 of 65 points", "The waiting rooms are still full."])
+  game.expect_after(escape, ["▸16:45 A→B"])
+  game.expect_after("{right}h3\r\r", ["35 of 65", "A lot of people are looking for a bed tonight."])
+  game.expect_after("\r{left}a2\r\r", ["55 of 65", "Nearly! Is there a way to get the rest home?"])
+  game.expect_after("\r{right}g4\r\r", ["65 of 65", "Everyone is home before sunset."])
+}
+
 test "those who don't get home before sunset score nothing" {
   screen = screen_after(1, "e1{right}h3++g4++\r\r")
   expect screen.contains("stranded at Esperance") and screen.contains("still at Bellerive")
@@ -245,6 +255,13 @@ test "m brings back the best plan, as one change that u undoes" {
   expect best.contains("└ 2 Okoro") and best.contains("50 of 65 points")
   expect game.press("m") == best
   expect game.press("u") == worse
+}
+
+test "m selects Pelican's base only if it changes the board" {
+  var game = Game(1)
+  game.expect_after("b1a2\r\r\rm", ["▸17:16 B→A"])
+  game.expect_after("u", ["30 of 65 points"])
+  game.expect_after("m", ["50 of 65 points", "▸Pelican from Anselm"])
 }
 
 test "m does nothing on a day that has no best" {
