@@ -3,7 +3,6 @@ import ./clearance { Cleared }
 import ./day { Day, PartyId }
 import ./hold { Hold }
 import ./islands { Island }
-import ./journeys
 import ./plan { Leg, Plan, Wait, wait_step }
 import ./planes { Plane }
 import ./puzzle { Puzzle }
@@ -204,27 +203,8 @@ pub fn Desk.wait_less(edit self) {
   @set_wait(at, max(@wait(at) - wait_step, 0))
 }
 
-fn Desk.selected_hold(self) -> Hold? {
+pub fn Desk.selected_hold(self) -> Hold? {
   Hold { day: @day(), plan: @plan(), plane: @plane(), at: try @selected_leg() }
-}
-
-pub fn Desk.can_wait_for(self, id: PartyId) -> Bool {
-  @selected_hold() is some(held) and not held.waits_for(id).is_empty()
-}
-
-// The party's first flight on the other plane on which w gets it aboard both that and `missed`.
-pub fn Desk.flight_to_hold(self, missed: Flight, id: PartyId) -> Flight? {
-  (plane, planned) = (missed.plane.other(), @timetable())
-  for at, flight in planned.flown_by(plane) {
-    if not flight.carries(id) { continue }
-    held = Hold { day: @day(), plan: @plan(), plane, at }
-    if held.connects_with(missed, id) { return flight }
-
-    // If the party misses this flight, holding a later one can't help.
-    if journeys.miss(flight, @day().parties[id], id, planned.flights()) is not none { break }
-  }
-
-  none
 }
 
 pub fn Desk.wait_for_riders(edit self) {

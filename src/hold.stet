@@ -8,6 +8,8 @@ import ./timetable { Flight, Timetable }
 // One of a plane's legs, whose wait is to be chosen while the rest of the plan stays as it is.
 pub data Hold { day: read Day, plan: read Plan, plane: Plane, at: Size }
 
+pub fn Hold.flight_in(self, planned: Timetable) -> read Flight { planned.flown_by(@plane)[@at] }
+
 fn Hold.timetable(self, wait: Wait) -> Timetable {
   // A wait delays this flight by just that long, and none of the other plane's.
   claim result.flown_by(@plane).get(@at) is some(flight)
@@ -31,7 +33,7 @@ fn Hold.gets_aboard(self, id: PartyId, wait: Wait) -> Bool {
   claim if result { @makes_it(id, @timetable(wait)) }
 
   planned = @timetable(wait)
-  (flight, party) = (planned.flown_by(@plane)[@at], @day.parties[id])
+  (flight, party) = (@flight_in(planned), @day.parties[id])
 
   proof journeys.is_there_unless_missed(flight, party, id, planned.flights())
 
@@ -47,7 +49,7 @@ pub fn Hold.waits_for(self, id: PartyId) -> List<Wait> {
   claim every wait in result { @is_just_enough(id, wait) }
 
   planned = @timetable(0)
-  (flight, party) = (planned.flown_by(@plane)[@at], @day.parties[id])
+  (flight, party) = (@flight_in(planned), @day.parties[id])
   var times = journeys.feeders(flight, party, id, planned.flights()).map(feeder => feeder.lands + 1)
   if party.from == flight.from { times.push(party.ready) }
 
@@ -89,7 +91,7 @@ pub fn Hold.waits_for(self, id: PartyId) -> List<Wait> {
 // A party doesn't come back from a flight that needs a runway its plane can't use.
 fn Hold.suits(self, id: PartyId, wait: Wait) -> Bool {
   planned = @timetable(wait)
-  leaves = planned.flown_by(@plane)[@at].leaves
+  leaves = @flight_in(planned).leaves
   earlier = planned.flights().filter(ride => ride.carries(id) and ride.leaves < leaves)
   @gets_aboard(id, wait) and earlier.all(ride => ride.has_runways())
 }
@@ -121,7 +123,7 @@ pub fn Hold.shortest_wait(self) -> Wait {
 // Whether w here gets the party aboard both this flight and that one of the other plane's.
 pub fn Hold.connects_with(self, other: Flight, id: PartyId) -> Bool {
   planned = @timetable(@shortest_wait())
-  [other, planned.flown_by(@plane)[@at]].all(
+  [other, @flight_in(planned)].all(
     flight => journeys.really_boards(flight, @day.parties[id], id, planned.flights())
   )
 }

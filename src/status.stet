@@ -1,5 +1,6 @@
 // Two lines that explain the selected flight: its load or its fault, and then its fuel.
 import extra/tui { Run }
+import ./advice
 import ./clearance { Fault }
 import ./day { Day, PartyId, clock }
 import ./desk { Desk }
@@ -12,7 +13,7 @@ pub fn lines(desk: Desk) -> [Run; 2] {
   flight = desk.selected_flight() else return base_lines(desk)
   flights = desk.timetable().flights()
   first = if clearance.fault(desk.day(), flights, flight) is some(fault) {
-    run(explain(desk, flights, flight, fault), look.bad)
+    run(explain(desk, flight, fault), look.bad)
   } else {
     run(load_line(desk.day(), flight))
   }
@@ -48,7 +49,7 @@ fn fuel_line(flight: Flight) -> Text {
   "Fuel {flight.fuel} kg = {flight.burn()} for this flight{onward} + {flight.plane.reserve()} reserve."
 }
 
-fn explain(desk: Desk, flights: [Flight], flight: Flight, fault: Fault) -> Text {
+fn explain(desk: Desk, flight: Flight, fault: Fault) -> Text {
   (today, plane) = (desk.day(), flight.plane)
   match fault {
     :goes_nowhere => "{plane.title} is already at {flight.to.title}. Press x to remove this stop."
@@ -58,30 +59,26 @@ fn explain(desk: Desk, flights: [Flight], flight: Flight, fault: Fault) -> Text 
     :tank_too_small => "The next pump is too far: {plane.title}'s tank holds {plane.tank} kg."
     :too_few_seats => "{clearance.seats_taken(today, flight)} people don't fit in {plane.seats} seats, and a party can't be split."
     :overweight(excess) => "{excess} kg overweight: {weights(today, flight)}."
-    :missed(id, miss) => excuse(desk, id, miss, flights, flight)
+    :missed(id, miss) => explain_miss(desk, flight, id, miss)
   }
 }
 
-fn excuse(desk: Desk, id: PartyId, miss: Miss, flights: [Flight], flight: Flight) -> Text {
-  party = desk.day().parties[id]
-
-  // If the other plane brings them here too late, that says more than where they are meanwhile.
-  feeders = journeys.feeders(flight, party, id, flights)
-  if feeders.first_where(feeder => feeder.lands >= flight.leaves) is some(late) {
-    return "{party.name} won't land at {flight.from.title} until {clock(late.lands)}. Press w to leave after that."
-  }
-
-  if miss is not :not_ready(_) and desk.flight_to_hold(flight, id) is some(early) {
-    return "{early.plane.title} leaves {early.from.title} too soon for {party.name}. Press w on that flight."
-  }
-
-  match miss {
+fn explain_miss(desk: Desk, flight: Flight, id: PartyId, miss: Miss) -> Text {
+  name = desk.day().parties[id].name
+  reason = match miss {
     :elsewhere(island) =>
-      "{party.name} will be at {island.title}, and this flight leaves from {flight.from.title}."
-    :not_ready(time) if desk.can_wait_for(id) =>
-      "{party.name} won't be ready until {clock(time)}. Press w to wait."
-    // By then, they're seated on a flight of the other plane that has left.
-    :not_ready(time) => "{party.name} won't be ready until {clock(time)}. Let them off {flight.plane.other().title}, then press w."
-    :in_the_air(until) => "{party.name} will be on another flight until {clock(until)}."
+      "{name} will be at {island.title}, and this flight leaves from {flight.from.title}."
+    :not_ready(time) => "{name} won't be ready until {clock(time)}."
+    :in_the_air(until) => "{name} will be on another flight until {clock(until)}."
+  }
+
+  missed = desk.selected_hold() else panic("a flight is selected")
+  advised = advice.choose(missed, id, miss) else return reason
+  match advised {
+    :wait_for(late) => "{name} won't land at {flight.from.title} until {clock(late.lands)}. Press w to leave after that."
+    :hold(early) =>
+      "{early.plane.title} leaves {early.from.title} too soon for {name}. Press w on that flight."
+    :wait_until_ready => "{reason} Press w to wait."
+    :let_off_first => "{reason} Let them off {flight.plane.other().title}, then press w."
   }
 }
