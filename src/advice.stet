@@ -19,7 +19,7 @@ pub fn choose(missed: Hold, id: PartyId, miss: Miss) -> Advice? {
   flight = missed.flight_in(planned)
 
   // If the other plane brings them here too late, that says more than where they are meanwhile.
-  feeders = journeys.feeders(flight, missed.day.parties[id], id, planned.flights())
+  feeders = journeys.checked_feeders(flight, missed.day.parties[id], id, planned.flights())
   if feeders.first_where(feeder => feeder.lands >= flight.leaves) is some(late) {
     return :wait_for(late)
   }

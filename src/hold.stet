@@ -1,6 +1,6 @@
 // Works out how long a flight has to wait for its riders.
 import ./day { Day, PartyId }
-import ./journeys
+import ./journeys { EarlierFlights }
 import ./plan { Plan, Route, Wait }
 import ./planes { Plane }
 import ./timetable { Flight, Timetable }
@@ -29,18 +29,15 @@ fn Hold.timetable(self, wait: Wait) -> Timetable {
   planned
 }
 
-fn Hold.gets_aboard(self, id: PartyId, wait: Wait) -> Bool {
+// Asks `journeys.boards` about this flight, as it would be with that wait.
+fn Hold.boards_after(self, wait: Wait, id: PartyId, earlier: EarlierFlights) -> Bool {
   claim if result { @makes_it(id, @timetable(wait)) }
 
   planned = @timetable(wait)
   (flight, party) = (@flight_in(planned), @day.parties[id])
 
   proof journeys.is_there_unless_missed(flight, party, id, planned.flights())
-
-  // `miss` supposes that the party made its other flights, even those from before it was ready.
-  flight.carries(id)
-    and party.ready <= flight.leaves
-    and journeys.miss(flight, party, id, planned.flights()) is none
+  journeys.boards(flight, party, id, planned.flights(), earlier)
 }
 
 // The shortest wait that gets the party aboard, for each time that it's on the island. A longer one
@@ -50,7 +47,8 @@ pub fn Hold.waits_for(self, id: PartyId) -> List<Wait> {
 
   planned = @timetable(0)
   (flight, party) = (@flight_in(planned), @day.parties[id])
-  var times = journeys.feeders(flight, party, id, planned.flights()).map(feeder => feeder.lands + 1)
+  var times =
+    journeys.checked_feeders(flight, party, id, planned.flights()).map(feeder => feeder.lands + 1)
   if party.from == flight.from { times.push(party.ready) }
 
   // Its own plane's earlier flights have landed, so only the other plane can bring the party late.
@@ -85,15 +83,7 @@ pub fn Hold.waits_for(self, id: PartyId) -> List<Wait> {
 
   times
     .filter_map(time => Wait.of(max(time - flight.leaves, 0)))
-    .filter(wait => @gets_aboard(id, wait))
-}
-
-// A party doesn't come back from a flight that needs a runway its plane can't use.
-fn Hold.suits(self, id: PartyId, wait: Wait) -> Bool {
-  planned = @timetable(wait)
-  leaves = @flight_in(planned).leaves
-  earlier = planned.flights().filter(ride => ride.carries(id) and ride.leaves < leaves)
-  @gets_aboard(id, wait) and earlier.all(ride => ride.has_runways())
+    .filter(wait => @boards_after(wait, id, :supposed_made))
 }
 
 // Passes over a rider whom no wait gets aboard. If no one wait suits all of the others, this is the
@@ -103,7 +93,9 @@ pub fn Hold.shortest_wait(self) -> Wait {
 
   // This only saves time, since the advice asks about every flight that a party is on.
   riders = Set.of(@plan.route(@plane).legs[@at].riders)
-  if riders.all(id => @gets_aboard(id, 0) or @waits_for(id).is_empty()) { return 0 }
+  if riders.all(id => @boards_after(0, id, :supposed_made) or @waits_for(id).is_empty()) {
+    return 0
+  }
 
   var awaited = List<PartyId>(), choices = List<Wait>(), for_the_last: Wait = 0
   for id in 0..@day.parties.size {
@@ -117,14 +109,15 @@ pub fn Hold.shortest_wait(self) -> Wait {
     for_the_last = max(for_the_last, soonest)
   }
 
-  choices.filter(wait => awaited.all(id => @suits(id, wait))).min() else for_the_last
+  choices.filter(wait => awaited.all(id => @boards_after(wait, id, :runways_checked))).min()
+    else for_the_last
 }
 
 // Whether w here gets the party aboard both this flight and that one of the other plane's.
 pub fn Hold.connects_with(self, other: Flight, id: PartyId) -> Bool {
   planned = @timetable(@shortest_wait())
   [other, @flight_in(planned)].all(
-    flight => journeys.really_boards(flight, @day.parties[id], id, planned.flights())
+    flight => journeys.boards(flight, @day.parties[id], id, planned.flights(), :fully_checked)
   )
 }
 

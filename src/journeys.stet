@@ -98,7 +98,7 @@ fn inbound(flight: Flight, id: PartyId, flights: [Flight]) -> Flight? {
     .max_by(other => other.lands)
 }
 
-// Returns none if the party can board this flight.
+// Returns none if the party can board this flight, supposing that it makes its other ones.
 pub fn miss(flight: Flight, party: Party, id: PartyId, flights: [Flight]) -> Miss? {
   claim if result is some(reason) { explains(reason, flight, party, id, flights) }
 
@@ -113,10 +113,53 @@ pub fn miss(flight: Flight, party: Party, id: PartyId, flights: [Flight]) -> Mis
   none
 }
 
-// The flights that really bring the party to the island that this one leaves, however long it's
-// held there. So the party makes each of them, and all of its flights before that, and none of
-// those needs a runway that its plane can't use.
-pub fn feeders(flight: Flight, party: Party, id: PartyId, flights: [Flight]) -> List<Flight> {
+// How much of a party's earlier flights is checked. Whatever isn't is supposed to go as planned. So
+// a flight that's grounded for another reason, such as its weight, always counts as flown.
+pub table EarlierFlights | checks_runways: Bool | checks_boardings: Bool {
+  supposed_made          | false                | false
+  runways_checked        | true                 | false
+  fully_checked          | true                 | true
+}
+
+// The party gets no further than this ride, since its plane can't use a runway, or it isn't there.
+fn ends_journey(
+  ride: Flight,
+  party: Party,
+  id: PartyId,
+  flights: [Flight],
+  earlier: EarlierFlights,
+) -> Bool {
+  (earlier.checks_runways and not ride.has_runways())
+    or (earlier.checks_boardings and miss(ride, party, id, flights) is not none)
+}
+
+// Whether the party is seated on this flight, and is there to board it.
+pub fn boards(
+  flight: Flight,
+  party: Party,
+  id: PartyId,
+  flights: [Flight],
+  earlier: EarlierFlights,
+) -> Bool {
+  // `miss` asks whether the party is ready only on its first flight.
+  flight.carries(id)
+    and party.ready <= flight.leaves
+    and miss(flight, party, id, flights) is none
+    and not flights.any(ride => {
+      ride.carries(id)
+        and ride.leaves < flight.leaves
+        and ends_journey(ride, party, id, flights, earlier)
+    })
+}
+
+// The flights that bring the party to the island that this one leaves, however long it's held
+// there. Each is fully checked, and so are all of the party's flights before it.
+pub fn checked_feeders(
+  flight: Flight,
+  party: Party,
+  id: PartyId,
+  flights: [Flight],
+) -> List<Flight> {
   claim every feeder in result {
     flights.has(feeder)
       and feeder.carries(id)
@@ -128,16 +171,8 @@ pub fn feeders(flight: Flight, party: Party, id: PartyId, flights: [Flight]) -> 
     other.carries(id) and (other.plane != flight.plane or other.leaves < flight.leaves)
   })
 
-  broken = rides.filter(ride => not ride.has_runways() or miss(ride, party, id, rides) is not none)
+  broken = rides.filter(ride => ends_journey(ride, party, id, rides, :fully_checked))
   rides.filter(ride => ride.to == flight.from and broken.all(other => other.leaves > ride.lands))
-}
-
-// The party makes this flight and all of its earlier ones, none of which needs a runway that its
-// plane can't use.
-pub fn really_boards(flight: Flight, party: Party, id: PartyId, flights: [Flight]) -> Bool {
-  earlier = flights.filter(ride => ride.carries(id) and ride.leaves < flight.leaves)
-  miss(flight, party, id, flights) is none
-    and earlier.all(ride => ride.has_runways() and miss(ride, party, id, flights) is none)
 }
 
 pub spec fn misses_nothing(party: Party, id: PartyId, flights: [Flight]) -> Bool {
