@@ -86,31 +86,44 @@ pub fn Hold.waits_for(self, id: PartyId) -> List<Wait> {
     .filter(wait => @boards_after(wait, id, :supposed_made))
 }
 
+// A rider whom some wait gets aboard. `waits` is from `waits_for`, and `soonest` is the least.
+data Awaited { id: PartyId, waits: List<Wait>, soonest: Wait }
+
+fn Hold.awaited(self, id: PartyId) -> Awaited? {
+  claim if result is some(rider) { @needs_each_wait(rider) }
+
+  waits = @waits_for(id)
+  soonest = try waits.min()
+  Awaited { id, waits, soonest }
+}
+
 // Passes over a rider whom no wait gets aboard. If no one wait suits all of the others, this is the
 // wait for the last of them to come.
 pub fn Hold.shortest_wait(self) -> Wait {
   claim result == 0 or @is_needed(result)
 
-  // This only saves time, since the advice asks about every flight that a party is on.
-  riders = Set.of(@plan.route(@plane).legs[@at].riders)
-  if riders.all(id => @boards_after(0, id, :supposed_made) or @waits_for(id).is_empty()) {
-    return 0
+  var on_time = List<PartyId>(), late = List<Awaited>()
+  for id in Set.of(@plan.route(@plane).legs[@at].riders) {
+    invariant every rider in late { @needs_each_wait(rider) }
+
+    if @boards_after(0, id, :supposed_made) {
+      on_time.push(id)
+    } else if @awaited(id) is some(rider) {
+      late.push(rider)
+    }
   }
 
-  var awaited = List<PartyId>(), choices = List<Wait>(), for_the_last: Wait = 0
-  for id in 0..@day.parties.size {
-    invariant every wait in choices { @is_needed(wait) }
-    invariant for_the_last == 0 or @is_needed(for_the_last)
+  for_the_last = late.map(rider => rider.soonest).max() else return 0
 
-    waits = @waits_for(id)
-    soonest = waits.min() else continue
-    awaited.push(id)
-    choices.extend(waits)
-    for_the_last = max(for_the_last, soonest)
-  }
+  // While this plane waits, the other may take any rider away, and perhaps bring it back.
+  riders = late + on_time.filter_map(id => @awaited(id))
+  prove every rider in riders { @needs_each_wait(rider) }
+  choices = riders.flat_map(rider => rider.waits)
+  prove every wait in choices { @is_needed(wait) }
 
-  choices.filter(wait => awaited.all(id => @boards_after(wait, id, :runways_checked))).min()
-    else for_the_last
+  for_everyone =
+    choices.filter(wait => riders.all(rider => @boards_after(wait, rider.id, :runways_checked)))
+  for_everyone.min() else for_the_last
 }
 
 // Whether w here gets the party aboard both this flight and that one of the other plane's.
@@ -125,6 +138,10 @@ pub fn Hold.connects_with(self, other: Flight, id: PartyId) -> Bool {
 
 spec fn Hold.is_needed(self, wait: Wait) -> Bool {
   any id in 0..@day.parties.size { @is_just_enough(id, wait) }
+}
+
+spec fn Hold.needs_each_wait(self, rider: Awaited) -> Bool {
+  @is_needed(rider.soonest) and every wait in rider.waits { @is_needed(wait) }
 }
 
 // The party makes the flight, and a minute's less waiting would leave it behind.
