@@ -109,10 +109,10 @@ claim before io.lock(path, _, _) {
 fn lock_for(book: Path) -> Path { "{book}.lock" }
 
 // These methods' own claims say which file they use, and what a save may replace.
-claim never uses file_details.metadata except [storage.LogbookFile.check]
-claim never uses file_changes.snapshot except [storage.LogbookFile.check]
+claim never uses file_details.metadata except [storage.LogbookFile.take_snapshot]
+claim never uses file_changes.snapshot except [storage.LogbookFile.take_snapshot]
 claim never uses Snapshot.replace_if_unchanged except [storage.LogbookFile.write]
 
 // Only a save calls them.
-claim never uses storage.LogbookFile.check except [storage.LogbookFile.save]
+claim never uses storage.LogbookFile.take_snapshot except [storage.LogbookFile.save]
 claim never uses storage.LogbookFile.write except [storage.LogbookFile.save]

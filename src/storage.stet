@@ -53,8 +53,9 @@ pub fn LogbookFile.read(self) -> Logbook {
   logbook.decode(contents)
 }
 
-// Fails with `changed` unless the name is free, or has just what this game last read or wrote.
-fn LogbookFile.check(self) -> Snapshot {
+// What's at the logbook's name now. Fails with `changed` if it's nothing that a save could have
+// left.
+fn LogbookFile.take_snapshot(self) -> Snapshot {
   claim before file_details.metadata(path, _) { path.bytes == @path.bytes }
   claim before file_changes.snapshot(path, _) { path.bytes == @path.bytes }
 
@@ -64,21 +65,24 @@ fn LogbookFile.check(self) -> Snapshot {
     fail io.error(@path, :changed)
   }
 
-  found = file_changes.snapshot(@path, max_bytes)
-  if not OwnBytes.may_replace(found.bytes) { fail io.error(@path, :changed) }
-  found
+  file_changes.snapshot(@path, max_bytes)
 }
 
+// Fails with `changed` unless the name is free, or has just what this game last read or wrote.
 fn LogbookFile.write(self, contents: [u8]) {
   claim before Snapshot.replace_if_unchanged(found, path, _, _) {
     path.bytes == @path.bytes and last OwnBytes.may_replace(found.bytes) returned true
   }
 
-  found = @check()
-  OwnBytes.try_writing(contents)
+  found = @take_snapshot()
+  OwnBytes.settle_doubt(found.bytes)
+  if not OwnBytes.may_replace(found.bytes) { fail io.error(@path, :changed) }
+
+  OwnBytes.begin_write(contents)
   found.replace_if_unchanged(@path, contents) catch e {
-    // Find out now whether it wrote, so that a later change isn't taken for this save's.
-    _ = @check() catch _ {}
+    // Find out now whether it wrote, so that a later change isn't taken for this save's. If this
+    // look fails too, the next save settles it.
+    OwnBytes.settle_doubt(@take_snapshot().bytes) catch _ {}
     fail e
   }
 
