@@ -12,8 +12,8 @@ import extra/term_ui as ui
 import ./app { App }
 import ./calendar { DayNumber }
 import ./logbook { Refusal, Storage }
+import ./pass
 import ./storage
-import ./view
 
 // Dispatch two small planes, and get everyone home before sunset.
 data Options {
@@ -26,11 +26,11 @@ Options is cli.Cli { day as "--day N", logbook as "--logbook FILE" }
 // How long the program has to finish after a signal such as SIGTERM.
 const time_to_stop = 5s
 
-// Takes over the terminal, runs the view until it ends, and then puts the terminal back.
+// Takes over the terminal, runs the game until it ends, and then puts the terminal back.
 fn run_on_screen(edit app: App) -> ui.Ending {
   (ending, received) = terminal.full_screen(time_to_stop, screen => with ScreenIo = screen.io() {
-    ui.run(edit app, (edit draft, edit provider) => with ui.View = edit provider {
-      view.show(edit draft)
+    ui.run(edit app, (edit current, edit provider) => with ui.View = edit provider {
+      pass.run(edit current)
     })
   })
 

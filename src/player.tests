@@ -5,7 +5,7 @@ import ./app { App }
 import ./calendar { DayNumber }
 import ./flying
 import ./logbook { Logbook, Storage }
-import ./view
+import ./pass
 
 pub const up = "\x1b[A"
 pub const down = "\x1b[B"
@@ -42,7 +42,7 @@ pub fn Game.restart(edit self) { self = Game.load(logbook.encode(@storage.book))
 
 pub fn Game.frame(edit self) -> Frame {
   @session.render((edit provider) => with ui.View = edit provider, Storage = edit @storage {
-    view.show(edit @app)
+    pass.run(edit @app)
   })
 }
 

@@ -337,6 +337,12 @@ test "every screen says so if a save has failed, and keeps its key line" {
   expect game.press("").contains("Not saved")
 }
 
+test "the first screen says so if the day that --day opened can't be saved" {
+  var game = Game(12)
+  game.storage.is_full = true
+  game.expect_after("", ["Not saved"])
+}
+
 test "a save is tried once for each change, and for nothing else" {
   var game = Game(1)
   game.storage.is_full = each(false, true)
