@@ -15,38 +15,39 @@ const widest_gauge = 25
 
 type Row = List<Run>
 
-// Returns the rows for the base, and then those for each flight.
-fn blocks(desk: Desk, plane: Plane, columns: Int) -> List<List<Row>> {
+// `selected_end` counts the rows as far as the end of the plane's selected flight, or its base.
+data Column { rows: List<Row>, selected_end: Size }
+
+// Lays out the row for the base, and then those for each flight.
+fn lay_out(desk: Desk, plane: Plane, columns: Int) -> Column {
   planned = desk.timetable()
   flights = planned.flights()
-  selected = if desk.plane() == plane { desk.selected(plane) } else { -1 }
-  var found: List<List<Row>> = [[heading(desk.day(), plane, selected == 0, columns)]]
-  for i, flight in planned.flown_by(plane) {
+  (has_pointer, selected) = (desk.plane() == plane, desk.selected_leg(plane))
+  var rows: List<Row> = [heading(desk.day(), plane, has_pointer and selected is none, columns)]
+  var selected_end = rows.size
+  for at, flight in planned.flown_by(plane) {
     fault = clearance.fault(desk.day(), flights, flight)
-    wait = desk.plan().route(plane).legs[i].wait
-    var block = List<Row>()
+    wait = desk.plan().route(plane).legs[at].wait
     if wait > 0 {
-      block.push([run("   waits {wait} min at {flight.from.title}", look.faint)])
+      rows.push([run("   waits {wait} min at {flight.from.title}", look.faint)])
     }
 
-    block.push(flight_row(desk.day(), flight, fault, selected == i + 1, columns))
-    block.append(rider_rows(desk.day(), flights, flight, columns))
-    found.push(block)
+    rows.push(flight_row(desk.day(), flight, fault, has_pointer and selected == at, columns))
+    rows.append(rider_rows(desk.day(), flights, flight, columns))
+    if selected == at { selected_end = rows.size }
   }
 
-  found
+  Column { rows, selected_end }
 }
 
 pub fn rows_needed(desk: Desk, plane: Plane, columns: Int) -> Int {
-  blocks(desk, plane, columns).sum(block => block.size)
+  lay_out(desk, plane, columns).rows.size
 }
 
 pub fn draw(edit frame: Frame, desk: Desk, plane: Plane) {
-  all = blocks(desk, plane, frame.columns)
-  rows = all.flat_map(block => copy block)
+  Column { rows, selected_end } = lay_out(desk, plane, frame.columns)
 
   // Scroll just far enough to show the selected flight, with a row left to say that there's more.
-  selected_end = all[..desk.selected(plane) + 1].sum(block => block.size)
   hidden = max(0, min(selected_end + 1, rows.size) - frame.rows)
   for i, row in rows[hidden..] { frame.put_row(0, i, row) }
   if hidden > 0 {

@@ -1,4 +1,4 @@
-// One day's planning: the player's draft, the stop that she has selected, and her changes to it.
+// One day's planning: the player's plan, the flight that she has selected, and her changes to them.
 import ./clearance { Cleared }
 import ./day { Day, PartyId }
 import ./hold { Hold }
@@ -9,8 +9,12 @@ import ./puzzle { Puzzle }
 import ./score { Stars }
 import ./timetable { Flight, Timetable }
 
-// Each plane keeps its own selection, which is 0 for its base and n for its nth flight.
-data Draft { plan: Plan = Plan {}, plane: Plane = :pelican, selected: [Size; 2] = [0, 0] }
+// What u brings back: the plan, the selected plane, and each plane's own `selected_leg`.
+data Draft {
+  plan: Plan = Plan {},
+  plane: Plane = :pelican,
+  selected_legs: [Size?; 2] = [none, none],
+}
 
 // The most points that she has flown a day for, and the first plan that earned them.
 pub data Best { points: Int, plan: Plan }
@@ -107,13 +111,16 @@ pub fn Desk.can_earn_more(self) -> Bool { not @has_seen_answer and @stars() != 3
 
 pub fn Desk.timetable(self) -> Timetable { Timetable(@day(), @plan()) }
 
-pub fn Desk.selected(self, plane: Plane) -> Size { @draft.selected[Int(plane)] }
+// A position in the plane's legs, or none while its base is selected.
+pub fn Desk.selected_leg(self, plane: Plane) -> Size? { @draft.selected_legs[Int(plane)] }
 
-// This is none while a plane's base is selected.
-fn Desk.selected_leg(self) -> Size? { Size.of(@selected(@plane()) - 1) }
+// The position after the selection, which is where a new stop goes.
+fn Desk.next_leg(self) -> Size {
+  if @selected_leg(@plane()) is some(at) { at + 1 } else { 0 }
+}
 
 pub fn Desk.selected_flight(self) -> Flight? {
-  @timetable().flown_by(@plane())[try @selected_leg()]
+  @timetable().flown_by(@plane())[try @selected_leg(@plane())]
 }
 
 fn Desk.base(self) -> Island { @day().base(@plane()) }
@@ -123,40 +130,42 @@ pub fn Desk.selected_island(self) -> Island { @selected_flight()?.to else @base(
 
 fn Desk.leg_count(self) -> Size { @plan().route(@plane()).legs.size }
 
-fn Desk.select(edit self, plane: Plane, stop: Size) {
-  require stop <= @plan().route(plane).legs.size
+fn Desk.select(edit self, plane: Plane, leg: Size?) {
+  require if leg is some(at) { at < @plan().route(plane).legs.size }
 
   @draft.plane = plane
-  @draft.selected[Int(plane)] = stop
+  @draft.selected_legs[Int(plane)] = leg
 }
 
 pub fn Desk.select_plane(edit self, plane: Plane) { @draft.plane = plane }
 
 pub fn Desk.select_earlier(edit self) {
-  if @selected_leg() is some(leg) { @select(@plane(), leg) }
+  if @selected_leg(@plane()) is some(at) {
+    @select(@plane(), if at == 0 { none } else { at - 1 })
+  }
 }
 
 pub fn Desk.select_later(edit self) {
-  if @selected(@plane()) < @leg_count() { @select(@plane(), @selected(@plane()) + 1) }
+  if @next_leg() < @leg_count() { @select(@plane(), @next_leg()) }
 }
 
 // Adds a stop after the selected one, and selects the flight to it.
 pub fn Desk.add_stop(edit self, island: Island) {
-  at = @selected(@plane())
+  at = @next_leg()
   @remember()
   @draft.plan.route(@plane()).insert_stop(at, island)
   @select_later()
 }
 
 pub fn Desk.remove_stop(edit self) {
-  at = @selected_leg() else return
+  at = @selected_leg(@plane()) else return
   @remember()
   @draft.plan.route(@plane()).remove_stop(@base(), at)
   @select_earlier()
 }
 
 pub fn Desk.move_stop_earlier(edit self) {
-  at = @selected_leg() else return
+  at = @selected_leg(@plane()) else return
   if at == 0 { return }
   @remember()
   @draft.plan.route(@plane()).swap_stops(@base(), at - 1)
@@ -164,7 +173,7 @@ pub fn Desk.move_stop_earlier(edit self) {
 }
 
 pub fn Desk.move_stop_later(edit self) {
-  at = @selected_leg() else return
+  at = @selected_leg(@plane()) else return
   if at + 1 == @leg_count() { return }
   @remember()
   @draft.plan.route(@plane()).swap_stops(@base(), at)
@@ -174,7 +183,7 @@ pub fn Desk.move_stop_later(edit self) {
 // Seats a party on the selected flight, or lets it off if it's already aboard.
 pub fn Desk.toggle_party(edit self, id: PartyId) {
   party = @puzzle.day.parties.get(id) else return
-  at = @selected_leg() else return
+  at = @selected_leg(@plane()) else return
   @remember()
   edit route = @draft.plan.route(@draft.plane)
   if route.legs[at].riders.has(id) {
@@ -193,18 +202,18 @@ fn Desk.set_wait(edit self, at: Size, wait: Wait) {
 }
 
 pub fn Desk.wait_longer(edit self) {
-  at = @selected_leg() else return
+  at = @selected_leg(@plane()) else return
   longer = Wait.of(@wait(at) + wait_step) else return
   @set_wait(at, longer)
 }
 
 pub fn Desk.wait_less(edit self) {
-  at = @selected_leg() else return
+  at = @selected_leg(@plane()) else return
   @set_wait(at, max(@wait(at) - wait_step, 0))
 }
 
 pub fn Desk.selected_hold(self) -> Hold? {
-  Hold { day: @day(), plan: @plan(), plane: @plane(), at: try @selected_leg() }
+  Hold { day: @day(), plan: @plan(), plane: @plane(), at: try @selected_leg(@plane()) }
 }
 
 pub fn Desk.wait_for_riders(edit self) {
@@ -212,7 +221,7 @@ pub fn Desk.wait_for_riders(edit self) {
   claim every plane: Plane {
     (before, after) = ((old @draft).plan.route(plane).legs, @plan().route(plane).legs)
     after.size == before.size and every i, leg in before {
-      if plane == @plane() and i + 1 == @selected(plane) {
+      if plane == @plane() and @selected_leg(plane) == i {
         held = Hold { day: @day(), plan: (old @draft).plan, plane, at: i }
         after[i] == Leg { ..leg, wait: held.shortest_wait() }
       } else {
@@ -286,6 +295,6 @@ pub fn Desk.dispatch(edit self) -> Cleared? {
 
   first = @grounded_flights().min_by(flight => flight.leaves) else panic("the plan has a fault")
   leg = @timetable().flown_by(first.plane).find(first) else panic("the flight is in the plan")
-  @select(first.plane, leg + 1)
+  @select(first.plane, leg)
   none
 }

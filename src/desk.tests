@@ -116,16 +116,18 @@ test "no edit of the stops unseats a party whose flight is still made" {
   var desk = Desk(calendar.puzzle_for(1))
   desk.select_plane(each(Plane.all))
   for _ in 0..each(1..=4) { desk.add_stop(each(islands)) }
-  for seat in 1..=desk.leg_count() {
+  var selections: List<Size?> = [none]
+  for at in 0..desk.leg_count() { selections.push(at) }
+  for seat in 0..desk.leg_count() {
     desk.select(desk.plane(), seat)
     Flight { from, to, .. } = desk.selected_flight() else panic("a flight is selected")
     if from == to { continue }
 
-    for stop in 0..=desk.leg_count() {
+    for selection in selections {
       for key in "aegx[]".chars {
         var edited = copy desk
         edited.toggle_party(0)
-        edited.select(desk.plane(), stop)
+        edited.select(desk.plane(), selection)
         match key {
           'a' => edited.add_stop(:anselm)
           'e' => edited.add_stop(:esperance)

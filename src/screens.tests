@@ -187,6 +187,12 @@ fn drawn_connection(edit rng: Rng, take desk: Desk, id: PartyId) -> Desk {
   desk
 }
 
+// Whether the model gets the party onto that plane's selected flight, and all of its earlier ones.
+fn Desk.boards_in_the_model(self, plane: Plane, id: PartyId) -> Bool {
+  at = @selected_leg(plane) else panic("a flight is selected")
+  really_boards(@day(), @plan(), plane, at, id)
+}
+
 test "she's told to wait for the other plane just when that gets the party aboard" {
   set_time_limit(120s)
   empty = Desk(calendar.puzzle_for(3))
@@ -207,7 +213,7 @@ test "she's told to wait for the other plane just when that gets the party aboar
     }
 
     while desk.selected_flight() is some(held) and held.leaves <= late.lands { desk.wait_longer() }
-    if really_boards(desk.day(), desk.plan(), flight.plane, desk.selected(flight.plane) - 1, id) {
+    if desk.boards_in_the_model(flight.plane, id) {
       expect line.contains("won't land at {flight.from.title} until {clock(late.lands)}. Press w")
       helps += 1
     } else {
@@ -224,14 +230,14 @@ fn flights_that_w_mends(desk: Desk, id: PartyId) -> List<Flight> {
   (plane, other) = (desk.plane(), desk.plane().other())
   var found = List<Flight>(), trying = copy desk
   trying.select_plane(other)
-  while trying.selected(other) > 0 { trying.select_earlier() }
-  for at, flight in desk.timetable().flown_by(other) {
+  while trying.selected_leg(other) is not none { trying.select_earlier() }
+  for flight in desk.timetable().flown_by(other) {
     trying.select_later()
     var held = copy trying
     held.wait_for_riders()
     if flight.carries(id)
-        and really_boards(desk.day(), held.plan(), other, at, id)
-        and really_boards(desk.day(), held.plan(), plane, desk.selected(plane) - 1, id) {
+        and held.boards_in_the_model(other, id)
+        and held.boards_in_the_model(plane, id) {
       found.push(flight)
     }
   }

@@ -433,7 +433,10 @@ test "any keys on any screen leave the selection on a stop, and the year saved" 
     _ = game.press(all_keys[choice % all_keys.size])
     _ = game.watch(1)
     desk = game.app.desk
-    expect desk.selected(desk.plane()) <= desk.plan().route(desk.plane()).legs.size
+    if desk.selected_leg(desk.plane()) is some(at) {
+      expect at < desk.plan().route(desk.plane()).legs.size
+    }
+
     expect game.storage.book == game.app.logbook()
   }
 
