@@ -238,7 +238,7 @@ pub fn Desk.wait_for_riders(edit self) {
 }
 
 pub fn Desk.start_over(edit self) {
-  if @plan() == Plan {} { return }
+  if not @plan().has_flights() { return }
   @remember()
   @draft = Draft {}
 }

@@ -6,7 +6,6 @@ import ./calendar { DayNumber, last_day }
 import ./dates { Date, Month }
 import ./desk { Desk }
 import ./look { run }
-import ./plan { Plan }
 import ./results
 import ./score
 
@@ -80,7 +79,7 @@ fn mark(desk: Desk) -> Run {
     return run("{stars}{seen}", if stars == 3 { look.good } else { look.fuel })
   }
 
-  if desk.plan() == Plan {} { run("·{seen}", look.faint) } else { run("+{seen}") }
+  if desk.plan().has_flights() { run("+{seen}") } else { run("·{seen}", look.faint) }
 }
 
 fn details(app: App, number: DayNumber) {
@@ -88,9 +87,8 @@ fn details(app: App, number: DayNumber) {
   ui.label("Day {number}, {date.day} {date.month.title}: {set.title}", style: look.strong)
 
   opened = app.desk_for(number)
-  possible = score.full_marks(set.day)
-  best = if opened?.best?.points is some(points) {
-    "Best {results.star_row(score.stars(points, possible))} {points} of {possible} points."
+  best = if opened?.stars() is some(stars) and opened?.best?.points is some(points) {
+    "Best {results.star_row(stars)} {points} of {score.full_marks(set.day)} points."
   } else {
     "Not flown yet."
   }
