@@ -4,21 +4,22 @@ import ./clearance
 import ./day { clock }
 import ./plan { wait_step }
 import ./planes { Plane }
+import ./puzzle { wins }
 import ./score
 import ./timetable { Timetable }
 
 test "every day of the year can be won, and its parties make sense" {
   set_time_limit(120s)
   for number in 1..=last_day {
-    set = puzzle_for(number)
-    expect clearance.clear(set.day, set.answer) is not none
-    flights = Timetable(set.day, set.answer).flights()
-    for id, party in set.day.parties {
-      expect score.outcome(set.day, flights, id) is :home(_)
-      expect party.from != party.home and party.weight > 0 and party.ready >= set.day.opens
+    puzzle = puzzle_for(number)
+    expect clearance.clear(puzzle.day, puzzle.answer) is not none
+    flights = Timetable(puzzle.day, puzzle.answer).flights()
+    for id, party in puzzle.day.parties {
+      expect score.outcome(puzzle.day, flights, id) is :home(_)
+      expect party.from != party.home and party.weight > 0 and party.ready >= puzzle.day.opens
     }
 
-    expect Set.of(set.day.parties.map(party => party.name)).size == set.day.parties.size
+    expect Set.of(puzzle.day.parties.map(party => party.name)).size == puzzle.day.parties.size
   }
 }
 
@@ -27,9 +28,9 @@ test "a day is the same each time, and differs from the next" {
 }
 
 // All that a player is told about a day's work.
-fn listing(set: Puzzle) -> Text {
-  today = set.day
-  var text = "{set.title}, {clock(today.opens)} to {clock(today.sunset)}, "
+fn listing(puzzle: Puzzle) -> Text {
+  today = puzzle.day
+  var text = "{puzzle.title}, {clock(today.opens)} to {clock(today.sunset)}, "
     + "from {today.pelican_base.title} and {today.tern_base.title}"
   for party in today.parties {
     text.add("\n{party.name} ×{party.people} {party.weight} kg, ")
@@ -87,13 +88,13 @@ test "a busy day's travelers use at least six islands" {
 }
 
 // Some flight of the answer could wait less, and the day would still be won.
-fn waits_needlessly(set: Puzzle) -> Bool {
+fn waits_needlessly(puzzle: Puzzle) -> Bool {
   for plane in Plane.all {
-    for i, leg in set.answer.route(plane).legs {
+    for i, leg in puzzle.answer.route(plane).legs {
       for shorter in 0..leg.wait by wait_step {
-        var hurried = copy set.answer
+        var hurried = copy puzzle.answer
         hurried.route(plane).legs[i].wait = shorter
-        if puzzle.wins(set.day, hurried) { return true }
+        if wins(puzzle.day, hurried) { return true }
       }
     }
   }

@@ -84,14 +84,14 @@ spec fn makes_sense(page: Page, today: Day) -> Bool {
     }
 }
 
-spec fn seats_only_travelers(draft: Plan, today: Day) -> Bool {
-  every leg in draft.pelican.legs + draft.tern.legs {
+spec fn seats_only_travelers(plan: Plan, today: Day) -> Bool {
+  every leg in plan.pelican.legs + plan.tern.legs {
     every id in leg.riders { id < today.parties.size }
   }
 }
 
-fn seats_a_stranger(today: Day, draft: Plan) -> Bool {
-  (draft.pelican.legs + draft.tern.legs).any(leg => leg.riders.any(id => id >= today.parties.size))
+fn seats_a_stranger(today: Day, plan: Plan) -> Bool {
+  (plan.pelican.legs + plan.tern.legs).any(leg => leg.riders.any(id => id >= today.parties.size))
 }
 
 pub fn Desk.page(self) -> Page {

@@ -203,11 +203,11 @@ test "each day keeps the first of its best plans that was flown before its answe
     }
 
     expect game.app.number == number and game.app.desk.best?.points == best.get(number)
-    set = calendar.puzzle_for(number)
-    expect game.app.desk.day() == set.day
+    puzzle = calendar.puzzle_for(number)
+    expect game.app.desk.day() == puzzle.day
 
-    stars = best.get(number).map(points => model.stars(set.day, points)) else " "
-    expect game.press("").starts_with(" Day {number}: {set.title} {stars}")
+    stars = best.get(number).map(points => model.stars(puzzle.day, points)) else " "
+    expect game.press("").starts_with(" Day {number}: {puzzle.title} {stars}")
 
     var recalled = copy game
     _ = recalled.press("m")

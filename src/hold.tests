@@ -6,7 +6,7 @@ import ./fixtures
 import ./islands { Island }
 import ./model
 import ./player { Game, down, left, right, screen_after, up }
-import ./puzzle
+import ./puzzle { wins }
 
 test "w waits until a party is ready, as one change that u undoes" {
   var game = Game(3)
@@ -153,7 +153,7 @@ test "she's told that the other plane leaves too soon even where w shortens its 
 // Three parties are seated at random, on routes among three islands so that they often meet.
 fn drawn_plan(edit rng: Rng, third: Island) -> (Day, Plan) {
   islands: List<Island> = [:anselm, :esperance, third]
-  var today = fixtures.day_with([]), draft = Plan {}
+  var today = fixtures.day_with([]), plan = Plan {}
   for _ in 0..3 {
     party = fixtures.party(1, 80, islands[rng.below(2)], :galleon)
     today.parties.push(Party { ..party, ready: today.opens + max(0, rng.between(-60, 60)) })
@@ -165,11 +165,11 @@ fn drawn_plan(edit rng: Rng, third: Island) -> (Day, Plan) {
       here = (here + rng.between(1, 2)) % 3
       ids: List<PartyId> = [0, 1, 2]
       riders = ids.filter(_ => rng.chance(0.6))
-      draft.route(plane).legs.push(fixtures.leg(islands[here], riders, rng.below(20)))
+      plan.route(plane).legs.push(fixtures.leg(islands[here], riders, rng.below(20)))
     }
   }
 
-  (today, draft)
+  (today, plan)
 }
 
 // No drawn route takes this long.
@@ -200,11 +200,10 @@ test "w chooses the wait that the model finds by trying every minute" {
   third: Island = each(:diamant, :conch_cay)  // Tern can't use Conch Cay.
   var rng = random.new(1), seen = Set<Text>()
   for _ in 0..10_000 {
-    (today, draft) = drawn_plan(edit rng, third)
+    (today, plan) = drawn_plan(edit rng, third)
     plane = Plane.all[rng.below(2)]
-    at = rng.below(draft.route(plane).legs.size)
-    (held, riders) =
-      (Hold { day: today, plan: draft, plane, at }, draft.route(plane).legs[at].riders)
+    at = rng.below(plan.route(plane).legs.size)
+    (held, riders) = (Hold { day: today, plan, plane, at }, plan.route(plane).legs[at].riders)
     by_rider = riders.map(id => held.try_every_minute(id)).filter(waits => not waits.is_empty())
     for_the_last = by_rider.map(waits => waits[0]).max() else 0
 
@@ -235,17 +234,17 @@ test "w chooses the wait that the model finds by trying every minute" {
 test "every day is won by its answer's stops and seats, with w on each flight that's grounded" {
   set_time_limit(120s)
   for number in 1..=calendar.last_day {
-    set = calendar.puzzle_for(number)
-    var hurried = copy set.answer
+    puzzle = calendar.puzzle_for(number)
+    var hurried = copy puzzle.answer
     for plane in Plane.all {
       for edit leg in hurried.route(plane).legs { leg.wait = 0 }
     }
 
-    var desk = Desk.restore(set, Page { plan: hurried }) else panic("the riders are the day's")
+    var desk = Desk.restore(puzzle, Page { plan: hurried }) else panic("the riders are the day's")
     for _ in desk.timetable().flights() {
       if desk.dispatch() is none { desk.wait_for_riders() }
     }
 
-    expect puzzle.wins(set.day, desk.plan())
+    expect wins(puzzle.day, desk.plan())
   }
 }

@@ -105,13 +105,13 @@ fn land(today: Day, now: Int, leg: Leg, edit craft: Aircraft, edit travelers: Li
 }
 
 // Flies on past a broken rule, since the board shows the whole of such a plan.
-pub fn fly(today: Day, draft: Plan) -> Flown {
+pub fn fly(today: Day, plan: Plan) -> Flown {
   var travelers = today.parties.map(party => Traveler { here: party.from, since: party.ready })
   var fleet = [
     Aircraft { plane: :pelican, here: today.pelican_base, due: today.opens },
     Aircraft { plane: :tern, here: today.tern_base, due: today.opens },
   ]
-  routes = [draft.pelican.legs, draft.tern.legs]
+  routes = [plan.pelican.legs, plan.tern.legs]
   var now = today.opens
   while fleet[0].flown < routes[0].size or fleet[1].flown < routes[1].size {
     for i in 0..2 {
@@ -146,17 +146,17 @@ fn can_never_fly(flight: Flight) -> Bool {
 
 // Whether the party gets onto this leg, and onto each of its flights before that. It never gets
 // past a flight that can never fly.
-pub fn really_boards(today: Day, take draft: Plan, plane: Plane, at: Size, id: PartyId) -> Bool {
-  flights = fly(today, draft).log.map(entry => entry.flight)
+pub fn really_boards(today: Day, take plan: Plan, plane: Plane, at: Size, id: PartyId) -> Bool {
+  flights = fly(today, plan).log.map(entry => entry.flight)
   leaves = flights.filter(flight => flight.plane == plane)[at].leaves
   for each_plane in Plane.all {
     for i, flight in flights.filter(flight => flight.plane == each_plane) {
       if flight.leaves < leaves and flight.riders.has(id) and can_never_fly(flight) { return false }
-      if flight.leaves > leaves { draft.route(each_plane).legs[i].riders.clear() }
+      if flight.leaves > leaves { plan.route(each_plane).legs[i].riders.clear() }
     }
   }
 
-  not fly(today, draft).travelers[id].has_missed
+  not fly(today, plan).travelers[id].has_missed
 }
 
 pub fn worth(party: Party) -> Int { max(5, 10 * Int(party.people)) }
@@ -167,9 +167,9 @@ pub fn stars(today: Day, points: Int) -> Text {
   [2, 3, 4].map(quarters => if 4 * points >= quarters * possible { "★" } else { "☆" }).join("")
 }
 
-fn change_at_random(edit rng: Rng, today: Day, edit draft: Plan) {
+fn change_at_random(edit rng: Rng, today: Day, edit plan: Plan) {
   plane = Plane.all[rng.below(2)]
-  edit route = draft.route(plane)
+  edit route = plan.route(plane)
   if route.legs.size < 2 or rng.chance(0.2) {
     return route.insert_stop(rng.below(route.legs.size + 1), Island.all[rng.below(8)])
   }
@@ -190,13 +190,13 @@ test "the game times, fuels, clears and scores plans as the model does" {
   set_time_limit(120s)
   var rng = random.new(1), allowed = 0, refused = 0
   for number in 1..=100 {
-    set = calendar.puzzle_for(number)
+    puzzle = calendar.puzzle_for(number)
     for _ in 0..50 {
-      var draft = copy set.answer
-      for _ in 0..=rng.below(3) { change_at_random(edit rng, set.day, edit draft) }
-      flown = fly(set.day, draft)
-      expect Timetable(set.day, draft).flights() == flown.log.map(entry => entry.flight)
-      expect clearance.clear(set.day, draft).map(cleared => score.points(cleared))
+      var plan = copy puzzle.answer
+      for _ in 0..=rng.below(3) { change_at_random(edit rng, puzzle.day, edit plan) }
+      flown = fly(puzzle.day, plan)
+      expect Timetable(puzzle.day, plan).flights() == flown.log.map(entry => entry.flight)
+      expect clearance.clear(puzzle.day, plan).map(cleared => score.points(cleared))
         == if flown.keeps_the_rules() { flown.points } else { none }
       if flown.keeps_the_rules() { allowed += 1 } else { refused += 1 }
     }
@@ -208,8 +208,8 @@ test "the game times, fuels, clears and scores plans as the model does" {
 test "the model agrees that every day's answer gets everyone home" {
   set_time_limit(120s)
   for number in 1..=calendar.last_day {
-    set = calendar.puzzle_for(number)
-    flown = fly(set.day, set.answer)
-    expect flown.keeps_the_rules() and flown.points == score.full_marks(set.day)
+    puzzle = calendar.puzzle_for(number)
+    flown = fly(puzzle.day, puzzle.answer)
+    expect flown.keeps_the_rules() and flown.points == score.full_marks(puzzle.day)
   }
 }

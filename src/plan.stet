@@ -1,5 +1,5 @@
 // What the player decides: each plane's stops in order, and who rides on the way to each. A plan
-// may break any rule of flying, since it's a draft until it has been cleared.
+// may break any rule of flying, since it's only flown once it has been cleared.
 import ./day { PartyId }
 import ./islands { Island }
 import ./planes { Plane }

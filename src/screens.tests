@@ -431,9 +431,9 @@ test "at any width, a call keeps its ending, and as many names as fit" {
       if is_late { 180 } else { 0 },
     )
     answer = Plan { pelican: fixtures.route([Leg { ..leg, wait: 0 }]) }
-    set = Puzzle { title: "", brief: "", day: today, answer }
+    puzzle = Puzzle { title: "", brief: "", day: today, answer }
     var game = Game(1, (width, 24))
-    game.app.desk = Desk.restore(set, Page { plan: Plan { pelican: fixtures.route([leg]) } })
+    game.app.desk = Desk.restore(puzzle, Page { plan: Plan { pelican: fixtures.route([leg]) } })
       else panic("the riders are the day's")
     flight = game.model().log[0].flight
     game.app.fly()

@@ -36,7 +36,7 @@ fn booking(today: Day, party: Party) -> Text {
   "{party.name.pad_end(10)}{people} {weight} {party.from.letter()}→{party.home.letter()}  {ready}"
 }
 
-// What a draft does for a party. It has an outcome only if all of its own flights can be flown.
+// What a plan does for a party. It has an outcome only if all of its own flights can be flown.
 type Standing = missed | grounded | flown(Outcome)
 
 fn standing(today: Day, id: PartyId, flights: [Flight]) -> Standing {

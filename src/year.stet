@@ -83,12 +83,12 @@ fn mark(desk: Desk) -> Run {
 }
 
 fn details(app: App, number: DayNumber) {
-  (date, set) = (dates.date_of(number), calendar.puzzle_for(number))
-  ui.label("Day {number}, {date.day} {date.month.title}: {set.title}", style: look.strong)
+  (date, puzzle) = (dates.date_of(number), calendar.puzzle_for(number))
+  ui.label("Day {number}, {date.day} {date.month.title}: {puzzle.title}", style: look.strong)
 
   opened = app.desk_for(number)
   best = if opened?.stars() is some(stars) and opened?.best?.points is some(points) {
-    "Best {results.star_row(stars)} {points} of {score.full_marks(set.day)} points."
+    "Best {results.star_row(stars)} {points} of {score.full_marks(puzzle.day)} points."
   } else {
     "Not flown yet."
   }
