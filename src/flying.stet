@@ -88,23 +88,26 @@ fn radio(flown: Cleared, room: Int) -> List<Call> {
     .sorted_by(call => call.time)
 }
 
-fn first_names(today: Day, ids: [PartyId], kept: Int) -> Text {
-  names = ids[..kept].map(id => today.parties[id].name).join(", ")
-  if kept < ids.size { "{names} and {ids.size - kept} more" } else { names }
+fn names_of(today: Day, ids: [PartyId]) -> List<Text> { ids.map(id => today.parties[id].name) }
+
+// Lists this many of the names, and counts the rest.
+fn name_list(names: [Text], kept: Int) -> Text {
+  listed = names[..kept].join(", ")
+  if kept < names.size { "{listed} and {names.size - kept} more" } else { listed }
 }
 
 // Names as many of the parties as fit between a call's start and its end, and at least one.
-fn with_names(today: Day, start: Str, ids: [PartyId], end: Str, room: Int) -> Text {
+fn with_names(start: Str, names: [Text], end: Str, room: Int) -> Text {
   spare = room - start.size - end.size
-  var kept = ids.size
+  var kept = names.size
 
   // The whole list is tried first, since "and 1 more" can be longer than the last name.
-  if first_names(today, ids, kept).size > spare {
+  if name_list(names, kept).size > spare {
     kept = 1
-    while kept < ids.size and first_names(today, ids, kept + 1).size <= spare { kept += 1 }
+    while kept < names.size and name_list(names, kept + 1).size <= spare { kept += 1 }
   }
 
-  "{start}{first_names(today, ids, kept)}{end}"
+  "{start}{name_list(names, kept)}{end}"
 }
 
 fn takeoff(today: Day, flight: Flight, room: Int) -> Call {
@@ -112,7 +115,7 @@ fn takeoff(today: Day, flight: Flight, room: Int) -> Call {
   text = if flight.riders.is_empty() {
     "{start} empty."
   } else {
-    with_names(today, "{start} with ", flight.riders, ".", room)
+    with_names("{start} with ", names_of(today, flight.riders), ".", room)
   }
 
   Call { time: flight.leaves, line: run(text, look.livery(flight.plane)) }
@@ -121,12 +124,12 @@ fn takeoff(today: Day, flight: Flight, room: Int) -> Call {
 // The score decides who is home, since a party may be late, or be carried on again.
 fn landing(today: Day, flight: Flight, outcomes: [Outcome], room: Int) -> Call {
   (name, island) = (flight.plane.title, flight.to.title)
-  home = flight.riders.filter(id => outcomes[id] == :home(flight.lands))
-  late = flight.riders.filter(id => outcomes[id] == :home_after_dark(flight.lands))
+  home = names_of(today, flight.riders.filter(id => outcomes[id] == :home(flight.lands)))
+  late = names_of(today, flight.riders.filter(id => outcomes[id] == :home_after_dark(flight.lands)))
   line = if not home.is_empty() {
-    run(with_names(today, "{name} brings ", home, " home to {island}.", room), look.good)
+    run(with_names("{name} brings ", home, " home to {island}.", room), look.good)
   } else if not late.is_empty() {
-    run(with_names(today, "{name} brings ", late, " home to {island} after dark.", room), look.bad)
+    run(with_names("{name} brings ", late, " home to {island} after dark.", room), look.bad)
   } else {
     run(
       "{name} lands at {island}, with {flight.fuel - flight.burn()} kg of fuel.",

@@ -161,7 +161,8 @@ spec fn Hold.makes_it(self, id: PartyId, planned: Timetable) -> Bool {
     and not journeys.is_in_the_air(flight, id, planned.flown_by(@plane.other()))
 }
 
-// When the plane would leave on a leg, if it didn't wait there.
+// When the plane would leave on a leg, if it didn't wait there. As in `timetable.is_on_time`, the
+// 10 is written out, to keep the claims independent of `turnaround_minutes`.
 spec fn Hold.free_at(self, leg: Int) -> Int {
   legs = @plan.route(@plane).legs
   before = legs.get(leg - 1) else return @day.opens

@@ -4,7 +4,7 @@ import ./day { PartyId }
 import ./islands { Island }
 import ./planes { Plane }
 
-// A wait is changed by this many minutes at a time.
+// The minutes by which + and - change a wait, and in which answers wait. w can set any other wait.
 pub const wait_step = 5
 
 // Nobody could key in a wait this long. The bound is for an altered logbook, whose waits could

@@ -86,7 +86,8 @@ spec fn follows(route: Route, flights: [Flight]) -> Bool {
     and every i, leg in route.legs { flights[i].to == leg.to and flights[i].riders == leg.riders }
 }
 
-// A plane leaves when the day opens, and then 10 minutes after each landing, unless it's held.
+// A plane leaves when the day opens, and then 10 minutes after each landing, unless it's held. The
+// 10 is written out, so that a slip in `turnaround_minutes` can't change the claims along with it.
 pub spec fn is_on_time(opens: Time, route: Route, flights: [Flight]) -> Bool {
   flights.size == route.legs.size and every i, flight in flights {
     flight.leaves == route.legs[i].wait + if i == 0 { opens } else { flights[i - 1].lands + 10 }
