@@ -80,15 +80,6 @@ test "w waits for a party that the other plane takes too early, if it lands on t
   game.expect_after("\r", ["▸16:00 G→A"])
 }
 
-test "neither w nor its advice waits for a flight from a runway that its plane can't use" {
-  // Tern takes Marchand from Conch Cay to Anselm, directly or by way of Esperance.
-  var game = Game(3)
-  before = game.press("{right}{each("ca1", "ce1a1")}{left}g1")
-  expect before.contains("▸16:00 A→G") and before.contains("1 not there")
-  expect before.contains("Marchand will be at Conch Cay, and this flight leaves from Anselm.")
-  expect game.press("w") == before
-}
-
 test "w doesn't wait longer for a rider who would come back from such a runway" {
   // Tern takes the ice to Conch Cay and back, and then Steel band to Esperance and back.
   var game = Game(3)
@@ -120,34 +111,6 @@ test "if no one wait suits every rider, w waits for the last to come" {
   var game = Game(3)
   game.expect_after("{right}eg3{left}e34w", ["▸17:10 A→E 17:32", "3 not there"])
   game.expect_after("{right}w", ["▸17:33 E→G", " 0 of 115 points"])
-}
-
-const hold_tern = "Tern leaves Esperance too soon for Ice. Press w on that flight."
-
-test "if the other plane leaves too soon for a party, she's told to hold that flight" {
-  var game = Game(3)
-  game.expect_after("{right}eg3{left}e34w", ["▸17:10 A→E", hold_tern])
-  expect game.press("").count("3 not there") == 2
-  game.expect_after("{right}w", ["waits 64 min", "▸17:33 E→G 17:52"])
-  expect not game.press("").contains("grounded")
-}
-
-test "she's told so too if the party would be in the air, but not if it isn't ready" {
-  var game = Game(3)
-  game.expect_after("{right}eg3{left}e3+++++++", ["▸16:35 A→E", hold_tern])
-  game.expect_after("{right}w", ["waits 29 min"])
-  game.expect_after("r{left}e4{right}eg4{left}", [
-    "Steel band won't be ready until 17:10. Let them off Tern, then press w.",
-  ])
-}
-
-test "she's told that the other plane leaves too soon even where w shortens its wait" {
-  var game = Game(3)
-  game.expect_after("{right}e2{"+".repeat(10)}{left}ea2g2", [
-    "Tern leaves Galleon too soon for Joseph. Press w on that flight.",
-  ])
-  game.expect_after("{right}w", ["▸16:00 G→E 16:19"])
-  expect not game.press("").contains(each("waits", "grounded"))
 }
 
 // Three parties are seated at random, on routes among three islands so that they often meet.

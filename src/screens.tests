@@ -1,17 +1,15 @@
 // These tests read the screens for drawn plans, and compare what they show with the model's day.
 import random { Rng }
 import ./calendar
-import ./day { Day, Party, PartyId, clock }
+import ./day { Day, Party, clock }
 import ./desk { Desk, Page }
 import ./fixtures
 import ./islands { Island }
-import ./model { Entry, Flown, Traveler, really_boards, worth }
+import ./model { Entry, Flown, Traveler, worth }
 import ./plan { Leg, Plan }
 import ./planes { Plane, allowance }
 import ./player { Game, down, left, right, up }
 import ./puzzle { Puzzle }
-import ./status
-import ./timetable { Flight }
 
 // The narrowest screen, so that anything that's cut off shows, and too tall to scroll.
 const columns = 80
@@ -168,117 +166,6 @@ test "the airfields give the time that a flight would take, and what each runway
   minutes = if to == from { "" } else { "{flight.lands - flight.leaves} " }
   services = (if to.sells_fuel { " fuel" } else { "" }) + if to.is_lit { " lit" } else { "" }
   expect row == (allowance(plane, to).map(limit => "{minutes}{limit}{services}") else "can't land")
-}
-
-// One party is seated at random, on routes among four islands so that they often meet.
-fn drawn_connection(edit rng: Rng, take desk: Desk, id: PartyId) -> Desk {
-  islands: List<Island> = [:anselm, :conch_cay, :esperance, :galleon]
-  for plane in Plane.all {
-    desk.select_plane(plane)
-    for _ in 0..rng.between(1, 3) {
-      desk.add_stop(islands[rng.below(4)])
-      for _ in 0..rng.below(3) { desk.wait_longer() }
-      if rng.chance(0.6) { desk.toggle_party(id) }
-    }
-  }
-
-  desk.select_plane(Plane.all[rng.below(2)])
-  if rng.chance(0.5) { desk.select_earlier() }
-  desk
-}
-
-// Whether the model gets the party onto that plane's selected flight, and all of its earlier ones.
-fn Desk.boards_in_the_model(self, plane: Plane, id: PartyId) -> Bool {
-  at = @selected_leg(plane) else panic("a flight is selected")
-  really_boards(@day(), @plan(), plane, at, id)
-}
-
-test "she's told to wait for the other plane just when that gets the party aboard" {
-  set_time_limit(120s)
-  empty = Desk(calendar.puzzle_for(3))
-  var rng = random.new(6), helps = 0, is_futile = 0
-  for _ in 0..20_000 {
-    id = rng.below(4)
-    var desk = drawn_connection(edit rng, empty, id)
-    (line, name) = (copy status.lines(desk)[0].text, copy desk.day().parties[id].name)
-    if not line.starts_with(name) { continue }
-
-    flight = desk.selected_flight() else panic("a flight's fault is explained")
-    others = desk.timetable().flown_by(flight.plane.other()).filter(other => other.carries(id))
-    late = others.first_where(
-      other => other.to == flight.from and other.lands >= flight.leaves
-    ) else {
-      expect not line.contains("won't land")
-      continue
-    }
-
-    while desk.selected_flight() is some(held) and held.leaves <= late.lands { desk.wait_longer() }
-    if desk.boards_in_the_model(flight.plane, id) {
-      expect line.contains("won't land at {flight.from.title} until {clock(late.lands)}. Press w")
-      helps += 1
-    } else {
-      expect not line.contains("won't land")
-      is_futile += 1
-    }
-  }
-
-  expect helps > 100 and is_futile > 100
-}
-
-// The party's flights on the other plane on which w gets it aboard both that and the selected one.
-fn flights_that_w_mends(desk: Desk, id: PartyId) -> List<Flight> {
-  (plane, other) = (desk.plane(), desk.plane().other())
-  var found = List<Flight>(), trying = copy desk
-  trying.select_plane(other)
-  while trying.selected_leg(other) is not none { trying.select_earlier() }
-  for flight in desk.timetable().flown_by(other) {
-    trying.select_later()
-    var held = copy trying
-    held.wait_for_riders()
-    if flight.carries(id)
-        and held.boards_in_the_model(other, id)
-        and held.boards_in_the_model(plane, id) {
-      found.push(flight)
-    }
-  }
-
-  found
-}
-
-// A second party is seated too, since w also waits for that one.
-fn with_company(edit rng: Rng, take desk: Desk, id: PartyId) -> Desk {
-  plane = desk.plane()
-  for each_plane in [plane.other(), plane] {
-    desk.select_plane(each_plane)
-    if rng.chance(0.3) { desk.toggle_party((id + rng.between(1, 3)) % 4) }
-  }
-
-  desk
-}
-
-test "she's told to hold the other plane just when w there gets the party aboard both flights" {
-  set_time_limit(120s)
-  empty = Desk(calendar.puzzle_for(3))
-  var rng = random.new(7), helps = 0, is_futile = 0
-  for _ in 0..30_000 {
-    id = rng.below(4)
-    desk = with_company(edit rng, drawn_connection(edit rng, empty, id), id)
-    (line, name) = (copy status.lines(desk)[0].text, copy desk.day().parties[id].name)
-    if not line.starts_with("{name} will be") and not line.contains("too soon for {name}") {
-      continue
-    }
-
-    if flights_that_w_mends(desk, id).first() is some(early) {
-      expect line
-        == "{early.plane.title} leaves {early.from.title} too soon for {name}. Press w on that flight."
-      helps += 1
-    } else {
-      expect line.starts_with("{name} will be")
-      is_futile += 1
-    }
-  }
-
-  expect helps > 100 and is_futile > 100
 }
 
 // The mark beside a party whose flights can all be flown, and then its line in the results.

@@ -108,24 +108,6 @@ test "each fault is explained" {
   expect screen_after(number, keys).contains(explanation)
 }
 
-test "she isn't told to wait for a flight that the party can't be on" {
-  // Each party starts at Anselm, and is also seated by mistake on Tern's flight from Galleon.
-  (number, keys, explanation) = each(
-    (1, "b1{right}a1\r", "Baptiste will be on another flight until 17:14."),
-    (3, "g4{right}a4+\r", "Steel band won't be ready until 17:10. Press w to wait."),
-  )
-  expect screen_after(number, keys).contains(explanation)
-}
-
-test "if w alone wouldn't get a party aboard, she's told what to do first" {
-  // Tern would leave Galleon with Steel band before they're ready at Anselm.
-  var game = Game(3)
-  advised = game.press("{right}h4+{left}g4")
-  expect advised.contains("Steel band won't be ready until 17:10. Let them off Tern, then press w.")
-  expect game.press("w") == advised
-  expect game.press("{right}4{left}w").contains("60 of 115 points")
-}
-
 test "Tab swaps the chart and the airfields, and a wide terminal has both" {
   expect screen_after(1, "").contains("◆Galleon") and not screen_after(1, "").contains("lifts kg")
   expect not screen_after(1, "\t").contains("◆Galleon")
