@@ -1,7 +1,7 @@
 // These tests play drawn keys on the first days, where a few keys are enough to score.
 import ./calendar
 import ./model
-import ./player { Game, down, left, right, screen_after, up }
+import ./player { Game, down, left, right, screen_after, up, winning_keys }
 
 table Edit  | keys: Str {
   anselm    | "a"
@@ -152,15 +152,6 @@ type Turn =
   | next_day
   | previous_day
   | restart
-
-// These win the first two days, and their beginnings score less or are grounded.
-const winning_keys: List<List<Text>> = [
-  ["b", "1", "a", "2", right, "h", "3", "g", "4"],
-  ["b", "c", "a", up, "[", down, "2", down, "1", right, "f", "h", "g", "3", up, "4"],
-]
-
-expect screen_after(1, winning_keys[0].join("")).contains("65 of 65 points")
-expect screen_after(2, winning_keys[1].join("")).contains("90 of 90 points")
 
 test "each day keeps the first of its best plans that was flown before its answer was shown" (
   turns: List<Turn>,

@@ -13,6 +13,17 @@ pub const left = "\x1b[D"
 pub const right = "\x1b[C"
 pub const escape = "\x1b"
 
+// These win the first two days, and their beginnings score less or are grounded.
+pub const winning_keys: List<List<Text>> = [
+  ["b", "1", "a", "2", right, "h", "3", "g", "4"],
+  ["b", "c", "a", up, "[", down, "2", down, "1", right, "f", "h", "g", "3", up, "4"],
+]
+
+pub const win_day_one = winning_keys[0].join("")
+
+expect screen_after(1, win_day_one).contains("65 of 65 points")
+expect screen_after(2, winning_keys[1].join("")).contains("90 of 90 points")
+
 // Keeps the logbook in memory.
 pub data FakeStorage { book: Logbook = Logbook {}, is_full: Bool = false, tries: Int = 0 }
 

@@ -9,7 +9,7 @@ import server/scenarios {
 import ./desk { Best, Page }
 import ./main
 import ./plan { Leg, Plan, Route }
-import ./player { Game, down, escape, left, right, screen_after, up }
+import ./player { Game, down, escape, left, right, screen_after, up, win_day_one }
 
 fn screen(game: HostProcess) -> Text {
   var pane = tui.Pane.new(80, 24, 0)
@@ -157,7 +157,7 @@ test "of games that start together, just one gets the logbook" with scenarios {
 
 // Wins day 1, and leaves day 2 open with a plan that's grounded.
 fn play_two_days(game: HostProcess) {
-  press(game, "b1a2{right}h3g4\r\r", "65 of 65 points")
+  press(game, "{win_day_one}\r\r", "65 of 65 points")
   press(game, "nbca2{up}1", "2 flights grounded")
 }
 
@@ -282,9 +282,9 @@ test "play goes on while the disk is full, and the next change saves it all" wit
 
 const left_alone = "Not saved: something else changed the logbook, so it's being left alone."
 
-fn win_day_one(arguments: Str) {
+fn play_a_winning_game(arguments: Str) {
   game = start(arguments)
-  press(game, "b1a2{right}h3g4\r\r\r", "First rounds ★★★")
+  press(game, "{win_day_one}\r\r\r", "First rounds ★★★")
   quit(game)
 }
 
@@ -309,7 +309,7 @@ fn unlink(path: Path) {
 
 test "a backup that's copied in during a game is left alone" with scenarios {
   scenarios.run(main.main, autostart: false, () => {
-    win_day_one("--logbook backup")
+    play_a_winning_game("--logbook backup")
     backup = read_file_bytes("backup") else panic("it was saved")
     game = start()
     press(game, "b", "A→B 17:06")
@@ -375,7 +375,7 @@ test "a game whose lock was deleted leaves a second game's stars alone" with sce
   scenarios.run(main.main, autostart: false, () => {
     first = start()
     remove_file("year.lock")
-    win_day_one("--logbook year")
+    play_a_winning_game("--logbook year")
     press(first, "n", "Day 2:")
     expect screen(first).contains(left_alone)
     quit_unsaved(first)

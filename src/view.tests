@@ -1,8 +1,8 @@
 // These tests play the game with no terminal.
 import ./calendar { DayNumber }
-import ./plan { Route }
-import ./player { Game, down, escape, left, right, screen_after, up }
 import ./day
+import ./plan { Route }
+import ./player { Game, down, escape, left, right, screen_after, up, win_day_one }
 
 test "an island's letter adds a stop after the selected one" {
   expect screen_after(1, "b").contains("▸16:45 A→B 17:06")
@@ -115,11 +115,8 @@ test "Tab swaps the chart and the airfields, and a wide terminal has both" {
   expect game.press("").contains("◆Galleon") and game.press("").contains("lifts kg")
 }
 
-// Wins the first day.
-const first_rounds = "b1a2{right}h3g4"
-
 test "flying the day shows who got home, and the score" {
-  screen = screen_after(1, "{first_rounds}\r\r")
+  screen = screen_after(1, "{win_day_one}\r\r")
   expect screen.contains("+30  Baptiste    for Bellerive  home at 17:06")
   expect screen.contains("★★★  65 of 65 points")
 }
@@ -148,14 +145,14 @@ test "a plan with a fault isn't flown, and the first fault is selected" {
 
 test "the day keeps its best stars, and its plan" {
   var game = Game(1)
-  expect game.press("{first_rounds}\r\r\r").contains("First rounds ★★★")
+  expect game.press("{win_day_one}\r\r\r").contains("First rounds ★★★")
   screen = game.press("x\r\r\r")
   expect screen.contains("First rounds ★★★") and screen.contains("55 of 65 points")
 }
 
 test "the day plays out on the radio, and ends with the score" {
   var game = Game(1)
-  expect game.press("{first_rounds}\r").contains("16:45  Pelican leaves Anselm with Baptiste.")
+  expect game.press("{win_day_one}\r").contains("16:45  Pelican leaves Anselm with Baptiste.")
   expect not game.watch(20).contains("brings Baptiste")
   expect game.watch(1).contains("17:06  Pelican brings Baptiste home to Bellerive.")
   expect game.watch(60).contains("65 of 65 points")
@@ -202,17 +199,17 @@ test "u passes over keys that changed nothing, and stops at the start" {
 }
 
 test "r clears both planes' routes" {
-  expect screen_after(1, "{first_rounds}r") == screen_after(1, "")
+  expect screen_after(1, "{win_day_one}r") == screen_after(1, "")
 }
 
 test "n and p turn the days, around the year" {
   expect screen_after(1, "n").contains("Day 2: Fuel for later")
-  expect screen_after(1, "{first_rounds}\r\rn") == screen_after(2, "")
+  expect screen_after(1, "{win_day_one}\r\rn") == screen_after(2, "")
   expect screen_after(1, "p").contains("Day 365:") and screen_after(365, "n").contains("Day 1:")
 }
 
 test "a day is as she left it when she comes back" {
-  keys = "{first_rounds}\r\r\rx"
+  keys = "{win_day_one}\r\r\rx"
   expect screen_after(1, "{keys}nbcnpp") == screen_after(1, keys)
   expect screen_after(1, "{keys}nbpu").contains("65 of 65 points")
 }
@@ -283,7 +280,7 @@ test "? shows all of the rules and keys, and goes back" {
 }
 
 test "a day's advice stays until the flights need its rows" {
-  expect screen_after(1, first_rounds).contains("press Enter to fly the day.")
+  expect screen_after(1, win_day_one).contains("press Enter to fly the day.")
   expect not screen_after(1, "ea".repeat(4)).contains("Press b to send")
 }
 
@@ -304,7 +301,7 @@ test "q asks first if there's an unsaved plan, on this day or another" {
 test "q asks first if there are unsaved stars, though every change was undone" {
   var game = Game(1)
   game.storage.is_full = true
-  expect game.press("{first_rounds}\r\r\r{"u".repeat(8)}").contains("First rounds ★★★")
+  expect game.press("{win_day_one}\r\r\r{"u".repeat(8)}").contains("First rounds ★★★")
   expect game.press("{each("", "n")}q").contains("Quit?") and not game.session.has_quit()
 }
 

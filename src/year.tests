@@ -1,4 +1,4 @@
-import ./player { Game, down, escape, left, right, screen_after, up }
+import ./player { Game, down, escape, left, right, screen_after, up, win_day_one }
 
 // Each day's mark, in order.
 fn marks(screen: Str) -> List<Text> {
@@ -21,7 +21,7 @@ test "each mark shows how far a day has got, and whether its answer was seen" {
     ("b1{right}h3\r\r", "1", 1, "Best ★☆☆ 35 of 65 points."),
     ("b1a2\r\r\rr", "2", 2, "Best ★★☆ 50 of 65 points."),
     ("b1a2\r\rs\r\r", "2*", 2, "Best ★★☆ 50 of 65 points. You've seen its answer."),
-    ("b1a2{right}h3g4\r\r", "3", 3, "Best ★★★ 65 of 65 points."),
+    ("{win_day_one}\r\r", "3", 3, "Best ★★★ 65 of 65 points."),
   )
   screen = screen_after(1, keys + each("y", "ny{left}"))
   expect marks(screen)[0] == expected and marks(screen)[1..] == List.filled(364, "·")
@@ -66,7 +66,7 @@ test "Tab passes over a day only if it has three stars, or its answer was seen" 
     ("\r\r", 1),
     ("b1a2\r\r", 1),
     ("b1a2\r\rs", 2),
-    ("b1a2{right}h3g4\r\r", 2),
+    ("{win_day_one}\r\r", 2),
   )
   expect screen_after(1, "{keys}y{left}\t").contains("Day {expected}, ")
 }
