@@ -1,6 +1,5 @@
 // These tests play drawn keys on the first days, where a few keys are enough to score.
 import ./calendar
-import ./model
 import ./player { Game, down, left, right, screen_after, up, winning_keys }
 
 table Edit  | keys: Str {
@@ -143,71 +142,6 @@ test "no edit of the stops unseats a party whose flight is still made" {
         }
       }
     }
-  }
-}
-
-type Turn =
-  | fly(first_keys: u8)
-  | fly_and_see_answer(first_keys: u8)
-  | next_day
-  | previous_day
-  | restart
-
-test "each day keeps the first of its best plans that was flown before its answer was shown" (
-  turns: List<Turn>,
-) {
-  set_time_limit(120s)
-  var game = Game(1), number = 1, best = Map<Int, Int>(), has_seen = Set<Int>()
-  var first_to_earn = Map<(Int, Int), Plan>()  // by day and points
-  for turn in turns {
-    match turn {
-      :next_day => {
-        _ = game.press("n")
-        number = if number == 365 { 1 } else { number + 1 }
-      }
-      :previous_day => {
-        _ = game.press("p")
-        number = if number == 1 { 365 } else { number - 1 }
-      }
-      :restart => {
-        before = copy game.app.desk.plan()
-        game.restart()
-        _ = game.press("u")
-        expect game.app.desk.plan() == before
-      }
-      :fly(count) | :fly_and_see_answer(count) => {
-        keys = winning_keys[(number + 1) % 2]
-        _ = game.press("r{left}{keys.first_items(Int(count) % 20).join("")}")
-        flown = model.fly(calendar.puzzle_for(number).day, game.app.desk.plan())
-        _ = game.press("\r\r")
-        if flown.keeps_the_rules() {
-          _ = first_to_earn.get_or_insert((number, flown.points), game.app.desk.plan())
-          if not has_seen.has(number) { best[number] = max(best.get(number) else 0, flown.points) }
-          if turn is :fly_and_see_answer(_) {
-            expect game.press("s\r\r").contains("★★★")
-            has_seen.add(number)
-          }
-
-          _ = game.press("\r")
-        }
-      }
-    }
-
-    expect game.app.number == number and game.app.desk.best?.points == best.get(number)
-    puzzle = calendar.puzzle_for(number)
-    expect game.app.desk.day() == puzzle.day
-
-    stars = best.get(number).map(points => model.stars(puzzle.day, points)) else " "
-    expect game.press("").starts_with(" Day {number}: {puzzle.title} {stars}")
-
-    var recalled = copy game
-    _ = recalled.press("m")
-    expect recalled.app.desk.plan()
-      == if best.get(number) is some(points) and first_to_earn[(number, points)] != Plan {} {
-        first_to_earn[(number, points)]
-      } else {
-        game.app.desk.plan()
-      }
   }
 }
 

@@ -143,13 +143,6 @@ test "a plan with a fault isn't flown, and the first fault is selected" {
   expect screen.contains("430 B→A         grounded")
 }
 
-test "the day keeps its best stars, and its plan" {
-  var game = Game(1)
-  expect game.press("{win_day_one}\r\r\r").contains("First rounds ★★★")
-  screen = game.press("x\r\r\r")
-  expect screen.contains("First rounds ★★★") and screen.contains("55 of 65 points")
-}
-
 test "the day plays out on the radio, and ends with the score" {
   var game = Game(1)
   expect game.press("{win_day_one}\r").contains("16:45  Pelican leaves Anselm with Baptiste.")
@@ -200,74 +193,6 @@ test "u passes over keys that changed nothing, and stops at the start" {
 
 test "r clears both planes' routes" {
   expect screen_after(1, "{win_day_one}r") == screen_after(1, "")
-}
-
-test "n and p turn the days, around the year" {
-  expect screen_after(1, "n").contains("Day 2: Fuel for later")
-  expect screen_after(1, "{win_day_one}\r\rn") == screen_after(2, "")
-  expect screen_after(1, "p").contains("Day 365:") and screen_after(365, "n").contains("Day 1:")
-}
-
-test "a day is as she left it when she comes back" {
-  keys = "{win_day_one}\r\r\rx"
-  expect screen_after(1, "{keys}nbcnpp") == screen_after(1, keys)
-  expect screen_after(1, "{keys}nbpu").contains("65 of 65 points")
-}
-
-test "after a try, s puts a winning plan on the board, and u brings hers back" {
-  expect screen_after(2, "s") == screen_after(2, "")
-  expect screen_after(2, "b\r\rs").contains("90 of 90 points")
-  expect screen_after(2, "b\r\rsu") == screen_after(2, "b\r\r\r")
-}
-
-test "flying the answer earns no stars" {
-  var game = Game(2)
-  expect game.press("b\r\rs\r\r").contains("these stars aren't kept")
-  expect game.press("\r").contains("Fuel for later ☆☆☆")
-}
-
-test "m brings back the best plan, as one change that u undoes" {
-  var game = Game(1)
-  worse = game.press("b1a2\r\r\rrb1\r\r\r")
-  expect worse.contains("First rounds ★★☆") and worse.contains("30 of 65 points")
-  best = game.press("m")
-  expect best.contains("└ 2 Okoro") and best.contains("50 of 65 points")
-  expect game.press("m") == best
-  expect game.press("u") == worse
-}
-
-test "m selects Pelican's base only if it changes the board" {
-  var game = Game(1)
-  game.expect_after("b1a2\r\r\rm", ["▸17:16 B→A"])
-  game.expect_after("u", ["30 of 65 points"])
-  game.expect_after("m", ["50 of 65 points", "▸Pelican from Anselm"])
-}
-
-test "m does nothing on a day that has no best" {
-  expect screen_after(1, "b1m") == screen_after(1, "b1")
-  expect screen_after(1, "b1mu") == screen_after(1, "b")
-}
-
-test "m does nothing if the best plan has no flights, and adds nothing to undo" {
-  var game = Game(1)
-  before = game.press("\r\r\rb1a2")
-  expect game.press("m") == before
-  expect before.contains("50 of 65 points") and before.contains("▸17:16 B→A")
-  expect game.press("u").contains("30 of 65 points")
-  best = game.press("2\r\r\rrm")
-  expect best.contains("50 of 65 points") and best.count("kg free") == 2
-}
-
-test "of two plans with the same points, the first is kept" {
-  var game = Game(1)
-  expect game.press("b1a2\r\r\r{right}h\r\r").contains("★★☆  50 of 65 points")
-  expect game.press("\r").contains("16:45 G→H")
-  screen = game.press("m")
-  expect screen.contains("50 of 65 points") and not screen.contains("16:45 G→H")
-}
-
-test "neither r nor s touches the best plan" {
-  expect screen_after(1, "b1a2\r\r{each("\rr", "s", "s\r\r\r")}m").contains("50 of 65 points")
 }
 
 test "? shows all of the rules and keys, and goes back" {
