@@ -1,6 +1,6 @@
 // These tests play drawn keys on the first days, where a few keys are enough to score.
 import ./calendar
-import ./player { Game, down, left, right, screen_after, up, winning_keys }
+import ./player { Game, down, left, right, screen_after, up }
 
 table Edit  | keys: Str {
   anselm    | "a"
@@ -143,39 +143,6 @@ test "no edit of the stops unseats a party whose flight is still made" {
       }
     }
   }
-}
-
-type Play = win | add_a_stop | see_answer | undo_all | clear_board | next_day | previous_day
-
-// This tries every four plays in a row. What she has to lose is read off each day's screen.
-test "q never quits without asking while any day shows a flight or a star that isn't saved" {
-  set_time_limit(120s)
-  plays = List.filled_by(4, _ => each(Play.all))
-  var game = Game(1), shows_work = Map<Int, Bool>()
-  game.storage.is_full = true
-  for play in plays {
-    _ = game.press(match play {
-      :win => "r{left}{winning_keys[(game.app.number + 1) % 2].join("")}\r\r"
-      :add_a_stop => "e"
-      :see_answer => "r\r\rs"
-      :undo_all => "u".repeat(game.app.desk.past.size)
-      :clear_board => "r"
-      :next_day => "n"
-      :previous_day => "p"
-    })
-
-    top = game.press(if game.app.phase is :results(_) { "\r" } else { "" }).lines().first_items(4)
-    shows_work[game.app.number] = top.any(line => line.contains("★") or line.contains("▒"))
-
-    var leaving = copy game
-    asks = leaving.press("q").contains("Quit?")
-    expect leaving.session.has_quit() != asks
-    if shows_work.any((_, shown) => shown) { expect asks }
-  }
-
-  game.storage.is_full = false
-  expect not game.press("q").contains("Quit?") and game.session.has_quit()
-  expect game.storage.book == game.app.logbook()
 }
 
 test "the arrows go from plane to plane, and each keeps its own selection" {

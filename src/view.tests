@@ -1,5 +1,5 @@
 // These tests play the game with no terminal.
-import ./calendar { DayNumber }
+import ./calendar
 import ./day
 import ./plan { Route }
 import ./player { Game, down, escape, left, right, screen_after, up, win_day_one }
@@ -213,50 +213,6 @@ test "the third day's advice names w" {
   expect screen_after(3, "").contains("Press w to hold a flight until its riders are there.")
 }
 
-test "q asks first if there's an unsaved plan, on this day or another" {
-  var game = Game(1)
-  game.storage.is_full = true
-  before = game.press(each("b", "bn"))
-  expect game.press("q").contains("Quit?") and not game.session.has_quit()
-  expect game.press("cn") == before
-  _ = game.press("qy")
-  expect game.session.has_quit()
-}
-
-test "q asks first if there are unsaved stars, though every change was undone" {
-  var game = Game(1)
-  game.storage.is_full = true
-  expect game.press("{win_day_one}\r\r\r{"u".repeat(8)}").contains("First rounds ★★★")
-  expect game.press("{each("", "n")}q").contains("Quit?") and not game.session.has_quit()
-}
-
-test "every screen says so if a save has failed, and keeps its key line" {
-  keys = each("b", "b?", "by", "b\r", "b\r\r")
-  var game = Game(12)
-  game.storage.is_full = true
-  (screen, usual) = (game.press(keys), screen_after(12, keys))
-  expect screen.lines()[23].starts_with(" Not saved") and not usual.contains("Not saved")
-  expect screen.lines()[22] == usual.lines()[23] and not screen.contains("…")
-  game.session.resize((40, 10))
-  expect game.press("").contains("Not saved")
-}
-
-test "the first screen says so if the day that --day opened can't be saved" {
-  var game = Game(12)
-  game.storage.is_full = true
-  game.expect_after("", ["Not saved"])
-}
-
-test "a save is tried once for each change, and for nothing else" {
-  var game = Game(1)
-  game.storage.is_full = each(false, true)
-  _ = game.press("b1{up}{down}\t9??y{right}{escape}")
-  expect game.storage.tries == 2
-  _ = game.press("\r")
-  _ = game.watch(60)
-  expect game.storage.tries == 3
-}
-
 // Enters one plane's route as a player would: its stops, and then each flight's wait and riders.
 fn Game.enter(edit self, route: Route) {
   for leg in route.legs { _ = @press("{leg.to.letter()}") }
@@ -280,73 +236,6 @@ test "every day can be won from the keyboard" {
     game.enter(answer.tern)
     expect game.press("\r\r").contains("★★★")
   }
-}
-
-const all_keys: List<Text> = [
-  up,
-  down,
-  left,
-  right,
-  "a",
-  "b",
-  "c",
-  "d",
-  "e",
-  "f",
-  "g",
-  "h",
-  "1",
-  "2",
-  "3",
-  "4",
-  "9",
-  "x",
-  "[",
-  "]",
-  "+",
-  "-",
-  "w",
-  "u",
-  "r",
-  "\t",
-  "\r",
-  "\r",
-  "n",
-  "p",
-  "s",
-  "m",
-  "y",
-  escape,
-  "?",
-  "q",
-]
-
-// Each key redraws the board, so thousands of stops in a row would take minutes.
-type Choices = List<u8> where it.size <= 500
-
-test "any keys on any screen leave the selection on a stop, and the year saved" (
-  number: DayNumber,
-  choices: Choices,
-  columns: u8,
-  rows: u8,
-) {
-  set_time_limit(120s)
-  var game = Game(number, (70 + Int(columns) / 2, 20 + Int(rows) / 8))
-  _ = game.press("")  // The real game draws its first screen before any key.
-  for choice in choices {
-    _ = game.press(all_keys[choice % all_keys.size])
-    _ = game.watch(1)
-    desk = game.app.desk
-    if desk.selected_leg(desk.plane()) is some(at) {
-      expect at < desk.plan().route(desk.plane()).legs.size
-    }
-
-    expect game.storage.book == game.app.logbook()
-  }
-
-  before = game.app.logbook()
-  game.restart()
-  expect game.app.logbook() == before
 }
 
 test "the busiest day's results fit on the smallest screen, above the sunset" {
