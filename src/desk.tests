@@ -1,6 +1,85 @@
-// These tests play drawn keys on the first days, where a few keys are enough to score.
+// These tests select, edit and undo, with examples first and then drawn keys. w is in hold.tests.
 import ./calendar
-import ./player { Game, down, left, right, screen_after, up }
+import ./plan { Route }
+import ./player { Game, down, left, right, screen_after, up, win_day_one }
+
+test "the arrows go from plane to plane, and each keeps its own selection" {
+  var game = Game(1)
+  expect game.press("ba{up}{right}h").contains("▸16:45 G→H")
+  expect game.press(left).contains("▸16:45 A→B")
+}
+
+test "an island's letter adds a stop after the selected one" {
+  expect screen_after(1, "b").contains("▸16:45 A→B 17:06")
+  screen = screen_after(1, "g{up}e")
+  expect screen.contains("▸16:45 A→E 17:07") and screen.contains(" 17:17 E→G 17:40")
+  expect screen_after(1, "{right}h").contains("▸16:45 G→H 17:04")
+}
+
+test "stops can be moved and removed" {
+  expect screen_after(2, "bca{up}[").contains("▸16:15 A→C")
+  expect screen_after(2, "bc{up}]").contains("▸16:48 C→B")
+  expect screen_after(2, "bca{up}x").contains(" 16:46 B→A")
+  expect screen_after(2, "x[]{up}{down}") == screen_after(2, "")
+}
+
+test "a flight keeps its riders when a second stop at the same island is taken out of its way" {
+  // Removing Esperance leaves a flight from Anselm to Anselm, before Baptiste's to Bellerive.
+  keys = "eab1{up}{up}x{down}"
+  expect screen_after(1, keys).contains("already at Anselm. Press x to remove this stop.")
+  expect screen_after(1, keys + each("x", "]")).contains("250 A→B         ✓ 17:06")
+}
+
+test "a digit nests a party under the flights that take it home, and again lets it off" {
+  screen = screen_after(2, "cba{up}2")
+  expect screen.count("└ 2 Lobsters") == 2 and screen.contains("30 C→A         ✓ 17:44")
+  expect screen_after(2, "cba{up}2{down}2").contains("30 C→A         at B")
+  expect screen_after(2, "cba{up}22") == screen_after(2, "cba{up}")
+}
+
+test "a digit that names no party, or has no flight to go on, seats nobody" {
+  expect screen_after(1, "b9") == screen_after(1, "b")
+  expect not screen_after(1, "1b").contains("└")
+}
+
+test "+ and - step five minutes from any wait, and - removes one that's shorter" {
+  (wait, key, expected) = each((4, "+", 9), (9, "-", 4), (5, "-", 0), (4, "-", 0), (1, "-", 0))
+  var game = Game(1)
+  _ = game.press("b")
+  game.app.desk.set_wait(0, wait)
+  _ = game.press(key)
+  expect game.app.desk.wait(0) == expected
+  _ = game.press("u")
+  expect game.app.desk.wait(0) == wait
+}
+
+test "= holds a flight as + does, and Backspace and Delete remove a stop as x does" {
+  (backspace, delete) = ("\x7f", "\x1b[3~")
+  var game = Game(1)
+  game.expect_after("", [
+    "Pelican is at Anselm. Press an island's letter to add a stop.",
+    "It burns 3 kg of fuel a minute, holds 420 kg, and keeps 30 minutes in reserve.",
+  ])
+  game.expect_after("b1=", ["waits 5 min at Anselm", "16:50 A→B 17:11"])
+  expect game.press("a{backspace}") == screen_after(1, "b1=")
+  expect game.press(delete) == screen_after(1, "")
+  game.expect_after("uu", [" 16:50 A→B 17:11", "▸17:21 B→A 17:42"])
+}
+
+test "u takes back each kind of change" {
+  keys = "cba{up}2+"
+  expect screen_after(2, keys + each("g", "x", "[", "]", "1", "2", "+", "-", "w", "r") + "u")
+    == screen_after(2, keys)
+}
+
+test "u passes over keys that changed nothing, and stops at the start" {
+  expect screen_after(2, "b-9[]u") == screen_after(2, "")
+  expect screen_after(2, "brruuu") == screen_after(2, "")
+}
+
+test "r clears both planes' routes" {
+  expect screen_after(1, "{win_day_one}r") == screen_after(1, "")
+}
 
 table Edit  | keys: Str {
   anselm    | "a"
@@ -92,17 +171,6 @@ test "each key edits the selected flight, wherever that is in a route" {
   }
 }
 
-test "+ and - step five minutes from any wait, and - removes one that's shorter" {
-  (wait, key, expected) = each((4, "+", 9), (9, "-", 4), (5, "-", 0), (4, "-", 0), (1, "-", 0))
-  var game = Game(1)
-  _ = game.press("b")
-  game.app.desk.set_wait(0, wait)
-  _ = game.press(key)
-  expect game.app.desk.wait(0) == expected
-  _ = game.press("u")
-  expect game.app.desk.wait(0) == wait
-}
-
 fn Desk.flights_from(self, from: Island, to: Island) -> List<Flight> {
   @timetable().flown_by(@plane()).filter(flight => flight.from == from and flight.to == to)
 }
@@ -145,21 +213,27 @@ test "no edit of the stops unseats a party whose flight is still made" {
   }
 }
 
-test "the arrows go from plane to plane, and each keeps its own selection" {
-  var game = Game(1)
-  expect game.press("ba{up}{right}h").contains("▸16:45 G→H")
-  expect game.press(left).contains("▸16:45 A→B")
+// Enters one plane's route as a player would: its stops, and then each flight's wait and riders.
+fn Game.enter(edit self, route: Route) {
+  for leg in route.legs { _ = @press("{leg.to.letter()}") }
+  _ = @press(up.repeat(route.legs.size))
+  for leg in route.legs {
+    _ = @press(down + "+".repeat(leg.wait / 5))
+    for id in 0..@app.desk.day().parties.size {
+      flight = @app.desk.selected_flight() else panic("a flight is selected")
+      if flight.carries(id) != leg.riders.has(id) { _ = @press("{id + 1}") }
+    }
+  }
 }
 
-test "= holds a flight as + does, and Backspace and Delete remove a stop as x does" {
-  (backspace, delete) = ("\x7f", "\x1b[3~")
-  var game = Game(1)
-  game.expect_after("", [
-    "Pelican is at Anselm. Press an island's letter to add a stop.",
-    "It burns 3 kg of fuel a minute, holds 420 kg, and keeps 30 minutes in reserve.",
-  ])
-  game.expect_after("b1=", ["waits 5 min at Anselm", "16:50 A→B 17:11"])
-  expect game.press("a{backspace}") == screen_after(1, "b1=")
-  expect game.press(delete) == screen_after(1, "")
-  game.expect_after("uu", [" 16:50 A→B 17:11", "▸17:21 B→A 17:42"])
+test "every day can be won from the keyboard" {
+  set_time_limit(300s)
+  for number in 1..=calendar.last_day {
+    var game = Game(number)
+    answer = calendar.puzzle_for(number).answer
+    game.enter(answer.pelican)
+    _ = game.press(right)
+    game.enter(answer.tern)
+    expect game.press("\r\r").contains("★★★")
+  }
 }

@@ -1,33 +1,11 @@
 // These tests play the game with no terminal.
 import ./calendar
 import ./day
-import ./plan { Route }
 import ./player { Game, down, escape, left, right, screen_after, up, win_day_one }
-
-test "an island's letter adds a stop after the selected one" {
-  expect screen_after(1, "b").contains("▸16:45 A→B 17:06")
-  screen = screen_after(1, "g{up}e")
-  expect screen.contains("▸16:45 A→E 17:07") and screen.contains(" 17:17 E→G 17:40")
-  expect screen_after(1, "{right}h").contains("▸16:45 G→H 17:04")
-}
 
 test "a later stop takes weight from an earlier flight" {
   expect screen_after(2, "ba").contains("A→B 16:36 ▒▒········ 784 kg free")
   expect screen_after(2, "bca").contains("A→B 16:36 ▒▒▒······· 703 kg free")
-}
-
-test "stops can be moved and removed" {
-  expect screen_after(2, "bca{up}[").contains("▸16:15 A→C")
-  expect screen_after(2, "bc{up}]").contains("▸16:48 C→B")
-  expect screen_after(2, "bca{up}x").contains(" 16:46 B→A")
-  expect screen_after(2, "x[]{up}{down}") == screen_after(2, "")
-}
-
-test "a flight keeps its riders when a second stop at the same island is taken out of its way" {
-  // Removing Esperance leaves a flight from Anselm to Anselm, before Baptiste's to Bellerive.
-  keys = "eab1{up}{up}x{down}"
-  expect screen_after(1, keys).contains("already at Anselm. Press x to remove this stop.")
-  expect screen_after(1, keys + each("x", "]")).contains("250 A→B         ✓ 17:06")
 }
 
 test "a flight that breaks a rule is marked" {
@@ -50,18 +28,6 @@ test "the airfields are listed from the selected stop" {
 test "a terminal that's too small says so" {
   var game = Game(1, (79, 24))
   expect game.press("").contains("at least 80 by 24")
-}
-
-test "a digit nests a party under the flights that take it home, and again lets it off" {
-  screen = screen_after(2, "cba{up}2")
-  expect screen.count("└ 2 Lobsters") == 2 and screen.contains("30 C→A         ✓ 17:44")
-  expect screen_after(2, "cba{up}2{down}2").contains("30 C→A         at B")
-  expect screen_after(2, "cba{up}22") == screen_after(2, "cba{up}")
-}
-
-test "a digit that names no party, or has no flight to go on, seats nobody" {
-  expect screen_after(1, "b9") == screen_after(1, "b")
-  expect not screen_after(1, "1b").contains("└")
 }
 
 test "the other order of stops makes room for the same people" {
@@ -180,21 +146,6 @@ test "a plane can fly on between lit airports after the sun has set" {
   expect game.watch(1).contains("The unlit airstrips are closed.")
 }
 
-test "u takes back each kind of change" {
-  keys = "cba{up}2+"
-  expect screen_after(2, keys + each("g", "x", "[", "]", "1", "2", "+", "-", "w", "r") + "u")
-    == screen_after(2, keys)
-}
-
-test "u passes over keys that changed nothing, and stops at the start" {
-  expect screen_after(2, "b-9[]u") == screen_after(2, "")
-  expect screen_after(2, "brruuu") == screen_after(2, "")
-}
-
-test "r clears both planes' routes" {
-  expect screen_after(1, "{win_day_one}r") == screen_after(1, "")
-}
-
 test "? shows all of the rules and keys, and goes back" {
   screen = screen_after(1, "b?")
   expect screen.contains("the weight that a runway allows.") and screen.contains("q         quit")
@@ -211,31 +162,6 @@ test "a day's advice stays until the flights need its rows" {
 
 test "the third day's advice names w" {
   expect screen_after(3, "").contains("Press w to hold a flight until its riders are there.")
-}
-
-// Enters one plane's route as a player would: its stops, and then each flight's wait and riders.
-fn Game.enter(edit self, route: Route) {
-  for leg in route.legs { _ = @press("{leg.to.letter()}") }
-  _ = @press(up.repeat(route.legs.size))
-  for leg in route.legs {
-    _ = @press(down + "+".repeat(leg.wait / 5))
-    for id in 0..@app.desk.day().parties.size {
-      flight = @app.desk.selected_flight() else panic("a flight is selected")
-      if flight.carries(id) != leg.riders.has(id) { _ = @press("{id + 1}") }
-    }
-  }
-}
-
-test "every day can be won from the keyboard" {
-  set_time_limit(300s)
-  for number in 1..=calendar.last_day {
-    var game = Game(number)
-    answer = calendar.puzzle_for(number).answer
-    game.enter(answer.pelican)
-    _ = game.press(right)
-    game.enter(answer.tern)
-    expect game.press("\r\r").contains("★★★")
-  }
 }
 
 test "the busiest day's results fit on the smallest screen, above the sunset" {
