@@ -5,6 +5,7 @@ import ./app { App }
 import ./calendar { DayNumber }
 import ./flying
 import ./logbook { Logbook, Storage }
+import ./model { Flown }
 import ./pass
 
 pub const up = "\x1b[A"
@@ -50,6 +51,9 @@ pub fn Game.load(contents: [u8]) -> Game {
 
 // Kills the game, and starts another on what it had saved.
 pub fn Game.restart(edit self) { self = Game.load(logbook.encode(@storage.book)) }
+
+// How the slow model flies the plan on the board.
+pub fn Game.model(self) -> Flown { model.fly(@app.desk.day(), @app.desk.plan()) }
 
 pub fn Game.frame(edit self) -> Frame {
   @session.render((edit provider) => with ui.View = edit provider, Storage = edit @storage {

@@ -2,21 +2,17 @@
 import random { Rng }
 import ./calendar
 import ./day { Day, Party, clock }
-import ./desk { Desk, Page }
-import ./fixtures
 import ./islands { Island }
 import ./model { Entry, Flown, Traveler, worth }
-import ./plan { Leg, Plan }
 import ./planes { Plane, allowance }
 import ./player { Game, down, left, right, up }
-import ./puzzle { Puzzle }
 
 // The narrowest screen, so that anything that's cut off shows, and too tall to scroll.
-const columns = 80
+pub const columns = 80
 const rows = 70
 
 // Random plans nearly all break a rule, so these are a few edits away from a winning one.
-fn drawn_game(edit rng: Rng) -> Game {
+pub fn drawn_game(edit rng: Rng) -> Game {
   var game = Game(rng.between(1, calendar.last_day), (columns, rows))
   game.app.show_answer()
   for _ in 0..rng.below(4) {
@@ -33,8 +29,6 @@ fn drawn_game(edit rng: Rng) -> Game {
 
   game
 }
-
-fn Game.model(self) -> Flown { model.fly(@app.desk.day(), @app.desk.plan()) }
 
 // A flight on the board: its row, and the riders that are nested under it.
 data Block { row: Text, riders: Text = "" }
@@ -238,102 +232,4 @@ test "the results give each party's fate, and points that add up to the score" {
   }
 
   expect seen == Set.of(["home at", "home af", "strande", "still a"])
-}
-
-fn names(today: Day, ids: [Size]) -> Text { ids.map(id => today.parties[id].name).join(", ") }
-
-// What the radio says as a flight leaves and as it lands, and when.
-fn calls(today: Day, flown: Flown, entry: Entry) -> List<(Int, Text)> {
-  flight = entry.flight
-  (plane, island) = (flight.plane.title, flight.to.title)
-  load = if flight.riders.is_empty() { "empty" } else { "with {names(today, flight.riders)}" }
-  home = flight.riders.filter(
-    id => today.parties[id].home == flight.to and flown.travelers[id].since == flight.lands + 1
-  )
-  landing = if home.is_empty() {
-    "{plane} lands at {island}, with {entry.fuel_left} kg of fuel."
-  } else if flight.lands < today.sunset {
-    "{plane} brings {names(today, home)} home to {island}."
-  } else {
-    "{plane} brings {names(today, home)} home to {island} after dark."
-  }
-
-  [(flight.leaves, "{plane} leaves {flight.from.title} {load}."), (flight.lands, landing)]
-}
-
-test "the radio calls each takeoff and landing on time, and brings home those who stay there" {
-  set_time_limit(120s)
-  var rng = random.new(5), late = 0
-  for _ in 0..250 {
-    var game = drawn_game(edit rng)
-    (flown, today) = (game.model(), copy game.app.desk.day())
-    if not flown.keeps_the_rules() { continue }
-
-    expected = flown.log.flat_map(entry => calls(today, flown, entry)).sorted_by(call => call.0)
-    game.session.resize((columns, 24))
-    _ = game.press("\r")
-    while game.app.phase is :flying(_, now) {
-      if expected.any(call => call.0 == now) {
-        so_far = expected.filter(call => call.0 <= now).map(call => "{clock(call.0)}  {call.1}")
-        shown = game.press("").lines()[18..23].map(line => "{line.trim()}")
-        expect shown.filter(line => not line.is_empty()) == so_far.last_items(5)
-      }
-
-      game.app.pass_a_minute()
-    }
-
-    late += expected.count(call => call.1.ends_with("after dark."))
-  }
-
-  expect late > 0
-}
-
-// Of all the ways to drop names from the end, this keeps the most that fit.
-fn fullest_call(width: Int, start: Str, riders: [Text], end: Str) -> Text {
-  for dropped in 0..riders.size {
-    more = if dropped == 0 { "" } else { " and {dropped} more" }
-    line = "{start}{riders[..riders.size - dropped].join(", ")}{more}{end}"
-    if line.char_count() <= width { return line }
-  }
-
-  panic("even one name doesn't fit")
-}
-
-// Parcels with drawn names all fly from one island to another, by day or after dark.
-test "at any width, a call keeps its ending, and as many names as fit" {
-  set_time_limit(120s)
-  var rng = random.new(8), shortened = 0
-  for _ in 0..2000 {
-    (width, is_late) = (rng.between(80, 160), rng.chance(0.5))
-    riders =
-      List.filled_by(rng.between(1, 9), _ => "{"Steel band".first_bytes(rng.between(3, 10))}")
-    today = fixtures.day_with(riders.map(name => Party {
-      ..fixtures.party(0, 20, :anselm, :esperance),
-      name,
-    }))
-
-    leg = fixtures.leg(
-      :esperance,
-      List.filled_by(riders.size, id => id),
-      if is_late { 180 } else { 0 },
-    )
-    answer = Plan { pelican: fixtures.route([Leg { ..leg, wait: 0 }]) }
-    puzzle = Puzzle { title: "", brief: "", day: today, answer }
-    var game = Game(1, (width, 24))
-    game.app.desk = Desk.restore(puzzle, Page { plan: Plan { pelican: fixtures.route([leg]) } })
-      else panic("the riders are the day's")
-    flight = game.model().log[0].flight
-    game.app.fly()
-    for _ in today.opens..flight.lands { game.app.pass_a_minute() }
-
-    ending = if is_late { " home to Esperance after dark." } else { " home to Esperance." }
-    expected = [
-      fullest_call(width, " {clock(flight.leaves)}  Pelican leaves Anselm with ", riders, "."),
-      fullest_call(width, " {clock(flight.lands)}  Pelican brings ", riders, ending),
-    ]
-    expect game.press("").lines()[18..20].map(line => "{line.trim_end()}") == expected
-    shortened += expected.count(line => line.contains(" more"))
-  }
-
-  expect shortened > 100
 }

@@ -1,6 +1,5 @@
 // These tests play the game with no terminal.
 import ./calendar
-import ./day
 import ./player { Game, down, escape, left, right, screen_after, up, win_day_one }
 
 test "a later stop takes weight from an earlier flight" {
@@ -107,43 +106,6 @@ test "a plan with a fault isn't flown, and the first fault is selected" {
   screen = screen_after(2, "bca{up}1{right}cg\r")
   expect screen.contains("4 flights grounded") and screen.contains("▸16:15 G→C")
   expect screen.contains("430 B→A         grounded")
-}
-
-test "the day plays out on the radio, and ends with the score" {
-  var game = Game(1)
-  expect game.press("{win_day_one}\r").contains("16:45  Pelican leaves Anselm with Baptiste.")
-  expect not game.watch(20).contains("brings Baptiste")
-  expect game.watch(1).contains("17:06  Pelican brings Baptiste home to Bellerive.")
-  expect game.watch(60).contains("65 of 65 points")
-}
-
-test "the radio says so if a party gets home too late to score" {
-  var game = Game(1)
-  _ = game.press("{right}h++g4++\r")
-  expect game.watch(68).contains("17:53  Tern brings Dr Singh home to Galleon after dark.")
-}
-
-test "a call that's too long drops names, and still says that it's after dark" {
-  (columns, names) =
-    each((80, "Castillo and 3 more"), (100, "Castillo, Da Silva, Isaacs, Generator"))
-  var game = Game(305, (columns, 24))
-  _ = game.press("cb8g78a378e1378\r")
-  screen = game.watch(day.at(18, 32) - game.app.desk.day().opens)
-  expect screen.contains("18:32  Pelican brings {names} home to Esperance after dark.")
-  expect screen.contains("18:10  Pelican leaves Anselm with Castillo, Da Silva, Isaacs, Generator.")
-}
-
-test "the radio doesn't bring a party home if it's carried on" {
-  var game = Game(1)
-  _ = game.press("b1a1\r")
-  expect game.watch(21).contains("17:06  Pelican lands at Bellerive, with 153 kg of fuel.")
-}
-
-test "a plane can fly on between lit airports after the sun has set" {
-  var game = Game(1)
-  _ = game.press("ga\r")
-  expect game.watch(64).contains("☼ sunset 17:50")
-  expect game.watch(1).contains("The unlit airstrips are closed.")
 }
 
 test "? shows all of the rules and keys, and goes back" {
