@@ -9,6 +9,14 @@ import ./planes { Plane }
 import ./player { Game, left, right, screen_after }
 import ./status
 
+test "she's told to press w for a party that isn't ready, or hasn't landed" {
+  (keys, advised) = each(
+    ("g4", "Steel band won't be ready until 17:10. Press w to wait."),
+    ("ca1{right}af1", "Marchand won't land at Anselm until 16:56. Press w to leave after that."),
+  )
+  expect screen_after(3, keys).contains(advised)
+}
+
 test "she isn't told to wait for a flight that the party can't be on" {
   // Each party starts at Anselm, and is also seated by mistake on Tern's flight from Galleon.
   (number, keys, explanation) = each(

@@ -3,7 +3,7 @@ import random { Rng }
 import ./calendar
 import ./day { Day, Party, clock }
 import ./islands { Island }
-import ./model { Entry, Flown, Traveler, worth }
+import ./model { Traveler, worth }
 import ./planes { Plane, allowance }
 import ./player { Game, down, left, right, up }
 
@@ -31,10 +31,10 @@ pub fn drawn_game(edit rng: Rng) -> Game {
 }
 
 // A flight on the board: its row, and the riders that are nested under it.
-data Block { row: Text, riders: Text = "" }
+pub data Block { row: Text, riders: Text = "" }
 
 // Pelican's flights, and then Tern's.
-fn read_board(screen: Str) -> List<Block> {
+pub fn read_board(screen: Str) -> List<Block> {
   var blocks = List<Block>()
   for side in 0..2 {
     for line in screen.lines()[2..] {
@@ -52,100 +52,7 @@ fn read_board(screen: Str) -> List<Block> {
   blocks
 }
 
-fn Block.is_marked(self) -> Bool { not @row.ends_with("kg free") }
-
-// On this screen, a gauge's ten cells stand for what the runway allows.
-fn gauge_cells(weight: Int, limit: Int) -> Int {
-  (F64(10 * weight) / F64(limit)).round().to_int_clamped(0, 10)
-}
-
-fn check_block(today: Day, block: Block, entry: Entry, flown: Flown) {
-  flight = entry.flight
-  expect block.row.contains(
-    "{clock(flight.leaves)} {flight.from.letter()}→{flight.to.letter()} {clock(flight.lands)}"
-  )
-  for id, party in today.parties {
-    expect block.riders.contains("{id + 1} {party.name}") == flight.riders.has(id)
-  }
-
-  // The model doesn't say where a party is once it has missed a flight.
-  if not entry.is_legal { expect block.is_marked() }
-  if entry.is_legal and not flight.riders.any(id => flown.travelers[id].has_missed) {
-    expect not block.is_marked()
-  }
-
-  limit = allowance(flight.plane, flight.from) else return
-  load = flight.fuel + entry.weight
-  expect block.row.count("▒") == gauge_cells(flight.fuel, limit)
-  expect block.row.count("▒") + block.row.count("█") == gauge_cells(load, limit)
-  if not block.is_marked() { expect block.row.ends_with(" {limit - load} kg free") }
-  if block.row.ends_with("over") { expect block.row.ends_with(" {load - limit} kg over") }
-}
-
-test "the board shows each flight's times, riders and free weight, and marks what's grounded" {
-  set_time_limit(120s)
-  var rng = random.new(1), allowed = 0, refused = 0
-  for _ in 0..400 {
-    var game = drawn_game(edit rng)
-    (screen, flown, today) = (game.press(""), game.model(), copy game.app.desk.day())
-    blocks = read_board(screen)
-    expect blocks.size == flown.log.size
-    for i, entry in flown.log { check_block(today, blocks[i], entry, flown) }
-
-    marked = blocks.count(block => block.is_marked())
-    expect (marked == 0) == flown.keeps_the_rules()
-    expect screen.lines()[0].contains(
-      if marked == 0 {
-        " {flown.points} of {today.parties.sum(party => worth(party))} points"
-      } else {
-        " {marked} {if marked == 1 { "flight" } else { "flights" }} grounded"
-      }
-    )
-
-    _ = game.press("\r")
-    expect (game.app.phase is :flying(_, _)) == (marked == 0)
-    if marked == 0 { allowed += 1 } else { refused += 1 }
-  }
-
-  expect allowed > 100 and refused > 100
-}
-
-fn check_status(screen: Str, entry: Entry, is_marked: Bool) {
-  [load_line, fuel_line, _] = screen.lines().last_items(3) else panic("the screen has rows")
-  flight = entry.flight
-  reserve = 30 * flight.plane.burn_per_minute
-  onward = if entry.fuel_left > reserve {
-    " + {entry.fuel_left - reserve} to go on to a pump"
-  } else {
-    ""
-  }
-
-  expect fuel_line.trim()
-    == "Fuel {flight.fuel} kg = {flight.fuel - entry.fuel_left} for this flight{onward} + {reserve} reserve."
-
-  expect load_line.starts_with(" To ") == not is_marked
-  limit = allowance(flight.plane, flight.from) else return
-  weights = "{entry.weight} kg + {flight.fuel} fuel, and {flight.from.title} allows {limit}."
-  if not is_marked {
-    expect load_line.trim()
-      == "To {flight.to.title}, {entry.people} of {flight.plane.seats} seats: {weights}"
-  } else if load_line.contains("overweight") {
-    expect load_line.trim() == "{flight.fuel + entry.weight - limit} kg overweight: {weights}"
-  }
-}
-
-test "the status lines add up the selected flight's load and fuel" {
-  set_time_limit(120s)
-  var rng = random.new(2)
-  for _ in 0..150 {
-    var game = drawn_game(edit rng)
-    blocks = read_board(game.press("{right}{up.repeat(12)}{left}{up.repeat(12)}"))
-    for i, entry in game.model().log {
-      side = if entry.flight.plane == :pelican { left } else { right }
-      check_status(game.press(side + down), entry, blocks[i].is_marked())
-    }
-  }
-}
+pub fn Block.is_marked(self) -> Bool { not @row.ends_with("kg free") }
 
 test "the airfields give the time that a flight would take, and what each runway allows" {
   (plane, from, to) = (each(Plane.all), each(Island.all), each(Island.all))

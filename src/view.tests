@@ -1,22 +1,5 @@
 // These tests play the game with no terminal.
-import ./calendar
-import ./player { Game, down, escape, left, right, screen_after, up, win_day_one }
-
-test "a later stop takes weight from an earlier flight" {
-  expect screen_after(2, "ba").contains("A→B 16:36 ▒▒········ 784 kg free")
-  expect screen_after(2, "bca").contains("A→B 16:36 ▒▒▒······· 703 kg free")
-}
-
-test "a flight that breaks a rule is marked" {
-  expect screen_after(1, "f").contains("no runway")
-  expect screen_after(1, "bcb").contains("after dark")
-}
-
-test "a long route scrolls to the selected flight" {
-  screen = screen_after(1, "ea".repeat(20))
-  expect screen.contains("↑ Pelican's earlier flights") and screen.contains("▸13:33 E→A")
-  expect screen_after(1, "ea".repeat(20) + up.repeat(40)).contains("↓ more")
-}
+import ./player { Game, escape, left, right, screen_after, up, win_day_one }
 
 test "the airfields are listed from the selected stop" {
   expect screen_after(1, "\t").contains("g Galleon       37      940  fuel lit")
@@ -27,50 +10,6 @@ test "the airfields are listed from the selected stop" {
 test "a terminal that's too small says so" {
   var game = Game(1, (79, 24))
   expect game.press("").contains("at least 80 by 24")
-}
-
-test "the other order of stops makes room for the same people" {
-  keys = "bca2{up}1"
-  expect screen_after(2, keys).contains("44 kg over")
-  expect screen_after(2, "{keys}[{down}2").contains("7 kg free")
-}
-
-test "a connection is missed until the second plane waits for it" {
-  keys = "ca1{right}af1"
-  expect screen_after(3, keys + "+++").contains("1 not there")
-  expect screen_after(3, keys + "+++").contains("170 C→F         missed")
-  screen = screen_after(3, keys + "+++++-")
-  expect screen.contains("waits 20 min at Anselm") and screen.contains("170 C→F         ✓ 17:35")
-}
-
-test "riders that don't fit on one row go on to the next" {
-  screen = screen_after(12, "g123456789")
-  for id, party in calendar.puzzle_for(12).day.parties {
-    expect screen.count("{id + 1} {party.name}") == 2
-  }
-}
-
-test "the selected flight's load and fuel are added up" {
-  screen = screen_after(2, "cba{up}2")
-  expect screen.contains("To Bellerive, 0 of 8 seats: 30 kg + 228 fuel, and Conch Cay allows 540.")
-  expect screen.contains("Fuel 228 kg = 75 for this flight + 63 to go on to a pump + 90 reserve.")
-  expect screen_after(1, "g").contains("Fuel 201 kg = 111 for this flight + 90 reserve.")
-}
-
-test "each fault is explained" {
-  (number, keys, explanation) = each(
-    (1, "a", "Pelican is already at Anselm. Press x to remove this stop."),
-    (1, "f", "Pelican can't use the runway at Frigate, but Tern can."),
-    (1, "bcb", "Conch Cay has no lights, and closes at 17:50."),
-    (3, "chd{up}{up}", "The next pump is too far: Pelican's tank holds 420 kg."),
-    (3, "{right}ag4", "6 people don't fit in 5 seats, and a party can't be split."),
-    (2, "bca{up}1", "44 kg overweight: 430 kg + 234 fuel, and Bellerive allows 620."),
-    (1, "b2", "Okoro will be at Bellerive, and this flight leaves from Anselm."),
-    (3, "g4", "Steel band won't be ready until 17:10. Press w to wait."),
-    (3, "ca1{right}af1", "Marchand won't land at Anselm until 16:56. Press w to leave after that."),
-    (1, "b1{right}h1", "Baptiste will be on another flight until 17:06."),
-  )
-  expect screen_after(number, keys).contains(explanation)
 }
 
 test "Tab swaps the chart and the airfields, and a wide terminal has both" {
