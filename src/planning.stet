@@ -81,7 +81,7 @@ fn prospects(desk: Desk) -> Run {
   run("{score.points(cleared)} of {score.full_marks(desk.day())} points", look.good)
 }
 
-// The day's advice takes the bottom of the board, until the flights need the room.
+// The day's brief takes the bottom of the board, until the flights need the room.
 fn brief(desk: Desk, columns: Int, board_rows: Int) {
   lines = tui.wrap([run(desk.puzzle.brief, Style { italic: true })], max(1, columns - 2))
   if Plane.all.all(
