@@ -6,7 +6,7 @@ import ./desk { Desk }
 import ./islands { Island }
 import ./model { really_boards }
 import ./planes { Plane }
-import ./player { Game, left, right, screen_after }
+import ./player { Game, expect_on_day, left, right }
 import ./status
 
 test "she's told to press w for a party that isn't ready, or hasn't landed" {
@@ -14,7 +14,7 @@ test "she's told to press w for a party that isn't ready, or hasn't landed" {
     ("g4", "Steel band won't be ready until 17:10. Press w to wait."),
     ("ca1{right}af1", "Marchand won't land at Anselm until 16:56. Press w to leave after that."),
   )
-  expect screen_after(3, keys).contains(advised)
+  expect_on_day(3, keys, [advised])
 }
 
 test "she isn't told to wait for a flight that the party can't be on" {
@@ -23,7 +23,7 @@ test "she isn't told to wait for a flight that the party can't be on" {
     (1, "b1{right}a1\r", "Baptiste will be on another flight until 17:14."),
     (3, "g4{right}a4+\r", "Steel band won't be ready until 17:10. Press w to wait."),
   )
-  expect screen_after(number, keys).contains(explanation)
+  expect_on_day(number, keys, [explanation])
 }
 
 test "if w alone wouldn't get a party aboard, she's told what to do first" {
@@ -32,7 +32,7 @@ test "if w alone wouldn't get a party aboard, she's told what to do first" {
   advised = game.press("{right}h4+{left}g4")
   expect advised.contains("Steel band won't be ready until 17:10. Let them off Tern, then press w.")
   expect game.press("w") == advised
-  expect game.press("{right}4{left}w").contains("60 of 115 points")
+  game.expect_after("{right}4{left}w", ["60 of 115 points"])
 }
 
 test "neither w nor its advice waits for a flight from a runway that its plane can't use" {
@@ -69,7 +69,7 @@ test "she's told that the other plane leaves too soon even where w shortens its 
     "Tern leaves Galleon too soon for Joseph. Press w on that flight.",
   ])
   game.expect_after("{right}w", ["▸16:00 G→E 16:19"])
-  expect not game.press("").contains(each("waits", "grounded"))
+  expect not game.press("").contains("waits") and not game.press("").contains("grounded")
 }
 
 // One party is seated at random, on routes among four islands so that they often meet.

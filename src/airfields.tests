@@ -1,9 +1,8 @@
-import ./player { Game, left, right, screen_after }
+import ./player { Game, expect_on_day, left, right }
 
 test "the airfields are listed from the selected stop" {
-  expect screen_after(1, "\t").contains("g Galleon       37      940  fuel lit")
-  expect screen_after(1, "\t").contains("f Frigate      can't land")
-  expect screen_after(1, "\t{right}a").contains("f Frigate       36      380")
+  expect_on_day(1, "\t", ["g Galleon       37      940  fuel lit", "f Frigate      can't land"])
+  expect_on_day(1, "\t{right}a", ["f Frigate       36      380"])
 }
 
 test "the airfields give the time that a flight would take, and what each runway allows" {

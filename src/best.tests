@@ -3,19 +3,18 @@
 import ./calendar
 import ./model
 import ./plan { Plan }
-import ./player { Game, left, right, screen_after, win_day_one, winning_keys }
+import ./player { Game, expect_on_day, left, right, screen_after, win_day_one, winning_keys }
 
 test "the day keeps its best stars, and its plan" {
   var game = Game(1)
-  expect game.press("{win_day_one}\r\r\r").contains("First rounds ★★★")
-  screen = game.press("x\r\r\r")
-  expect screen.contains("First rounds ★★★") and screen.contains("55 of 65 points")
+  game.expect_after("{win_day_one}\r\r\r", ["First rounds ★★★"])
+  game.expect_after("x\r\r\r", ["First rounds ★★★", "55 of 65 points"])
 }
 
 test "of two plans with the same points, the first is kept" {
   var game = Game(1)
-  expect game.press("b1a2\r\r\r{right}h\r\r").contains("★★☆  50 of 65 points")
-  expect game.press("\r").contains("16:45 G→H")
+  game.expect_after("b1a2\r\r\r{right}h\r\r", ["★★☆  50 of 65 points"])
+  game.expect_after("\r", ["16:45 G→H"])
   screen = game.press("m")
   expect screen.contains("50 of 65 points") and not screen.contains("16:45 G→H")
 }
@@ -47,25 +46,25 @@ test "m does nothing if the best plan has no flights, and adds nothing to undo" 
   before = game.press("\r\r\rb1a2")
   expect game.press("m") == before
   expect before.contains("50 of 65 points") and before.contains("▸17:16 B→A")
-  expect game.press("u").contains("30 of 65 points")
+  game.expect_after("u", ["30 of 65 points"])
   best = game.press("2\r\r\rrm")
   expect best.contains("50 of 65 points") and best.count("kg free") == 2
 }
 
 test "after a try, s puts a winning plan on the board, and u brings hers back" {
   expect screen_after(2, "s") == screen_after(2, "")
-  expect screen_after(2, "b\r\rs").contains("90 of 90 points")
+  expect_on_day(2, "b\r\rs", ["90 of 90 points"])
   expect screen_after(2, "b\r\rsu") == screen_after(2, "b\r\r\r")
 }
 
 test "flying the answer earns no stars" {
   var game = Game(2)
-  expect game.press("b\r\rs\r\r").contains("these stars aren't kept")
-  expect game.press("\r").contains("Fuel for later ☆☆☆")
+  game.expect_after("b\r\rs\r\r", ["these stars aren't kept"])
+  game.expect_after("\r", ["Fuel for later ☆☆☆"])
 }
 
 test "neither r nor s touches the best plan" {
-  expect screen_after(1, "b1a2\r\r{each("\rr", "s", "s\r\r\r")}m").contains("50 of 65 points")
+  expect_on_day(1, "b1a2\r\r{each("\rr", "s", "s\r\r\r")}m", ["50 of 65 points"])
 }
 
 type Turn =
@@ -106,7 +105,7 @@ test "each day keeps the first of its best plans that was flown before its answe
           _ = first_to_earn.get_or_insert((number, flown.points), game.app.desk.plan())
           if not has_seen.has(number) { best[number] = max(best.get(number) else 0, flown.points) }
           if turn is :fly_and_see_answer(_) {
-            expect game.press("s\r\r").contains("★★★")
+            game.expect_after("s\r\r", ["★★★"])
             has_seen.add(number)
           }
 

@@ -1,37 +1,34 @@
 import random
 import ./calendar
 import ./model { Entry, Flown, worth }
-import ./player { down, right, screen_after, up }
+import ./player { down, expect_on_day, right, screen_after, up }
 import ./screens { Block, drawn_game, read_board }
 
 test "a later stop takes weight from an earlier flight" {
-  expect screen_after(2, "ba").contains("A→B 16:36 ▒▒········ 784 kg free")
-  expect screen_after(2, "bca").contains("A→B 16:36 ▒▒▒······· 703 kg free")
+  expect_on_day(2, "ba", ["A→B 16:36 ▒▒········ 784 kg free"])
+  expect_on_day(2, "bca", ["A→B 16:36 ▒▒▒······· 703 kg free"])
 }
 
 test "the other order of stops makes room for the same people" {
   keys = "bca2{up}1"
-  expect screen_after(2, keys).contains("44 kg over")
-  expect screen_after(2, "{keys}[{down}2").contains("7 kg free")
+  expect_on_day(2, keys, ["44 kg over"])
+  expect_on_day(2, "{keys}[{down}2", ["7 kg free"])
 }
 
 test "a flight that breaks a rule is marked" {
-  expect screen_after(1, "f").contains("no runway")
-  expect screen_after(1, "bcb").contains("after dark")
+  expect_on_day(1, "f", ["no runway"])
+  expect_on_day(1, "bcb", ["after dark"])
 }
 
 test "a connection is missed until the second plane waits for it" {
   keys = "ca1{right}af1"
-  expect screen_after(3, keys + "+++").contains("1 not there")
-  expect screen_after(3, keys + "+++").contains("170 C→F         missed")
-  screen = screen_after(3, keys + "+++++-")
-  expect screen.contains("waits 20 min at Anselm") and screen.contains("170 C→F         ✓ 17:35")
+  expect_on_day(3, keys + "+++", ["1 not there", "170 C→F         missed"])
+  expect_on_day(3, keys + "+++++-", ["waits 20 min at Anselm", "170 C→F         ✓ 17:35"])
 }
 
 test "a long route scrolls to the selected flight" {
-  screen = screen_after(1, "ea".repeat(20))
-  expect screen.contains("↑ Pelican's earlier flights") and screen.contains("▸13:33 E→A")
-  expect screen_after(1, "ea".repeat(20) + up.repeat(40)).contains("↓ more")
+  expect_on_day(1, "ea".repeat(20), ["↑ Pelican's earlier flights", "▸13:33 E→A"])
+  expect_on_day(1, "ea".repeat(20) + up.repeat(40), ["↓ more"])
 }
 
 test "riders that don't fit on one row go on to the next" {

@@ -1,39 +1,38 @@
 // These tests select, edit and undo, with examples first and then drawn keys. w is in hold.tests.
 import ./calendar
 import ./plan { Route }
-import ./player { Game, down, left, right, screen_after, up, win_day_one }
+import ./player { Game, down, expect_on_day, left, right, screen_after, up, win_day_one }
 
 test "the arrows go from plane to plane, and each keeps its own selection" {
   var game = Game(1)
-  expect game.press("ba{up}{right}h").contains("▸16:45 G→H")
-  expect game.press(left).contains("▸16:45 A→B")
+  game.expect_after("ba{up}{right}h", ["▸16:45 G→H"])
+  game.expect_after(left, ["▸16:45 A→B"])
 }
 
 test "an island's letter adds a stop after the selected one" {
-  expect screen_after(1, "b").contains("▸16:45 A→B 17:06")
-  screen = screen_after(1, "g{up}e")
-  expect screen.contains("▸16:45 A→E 17:07") and screen.contains(" 17:17 E→G 17:40")
-  expect screen_after(1, "{right}h").contains("▸16:45 G→H 17:04")
+  expect_on_day(1, "b", ["▸16:45 A→B 17:06"])
+  expect_on_day(1, "g{up}e", ["▸16:45 A→E 17:07", " 17:17 E→G 17:40"])
+  expect_on_day(1, "{right}h", ["▸16:45 G→H 17:04"])
 }
 
 test "stops can be moved and removed" {
-  expect screen_after(2, "bca{up}[").contains("▸16:15 A→C")
-  expect screen_after(2, "bc{up}]").contains("▸16:48 C→B")
-  expect screen_after(2, "bca{up}x").contains(" 16:46 B→A")
+  expect_on_day(2, "bca{up}[", ["▸16:15 A→C"])
+  expect_on_day(2, "bc{up}]", ["▸16:48 C→B"])
+  expect_on_day(2, "bca{up}x", [" 16:46 B→A"])
   expect screen_after(2, "x[]{up}{down}") == screen_after(2, "")
 }
 
 test "a flight keeps its riders when a second stop at the same island is taken out of its way" {
   // Removing Esperance leaves a flight from Anselm to Anselm, before Baptiste's to Bellerive.
   keys = "eab1{up}{up}x{down}"
-  expect screen_after(1, keys).contains("already at Anselm. Press x to remove this stop.")
-  expect screen_after(1, keys + each("x", "]")).contains("250 A→B         ✓ 17:06")
+  expect_on_day(1, keys, ["already at Anselm. Press x to remove this stop."])
+  expect_on_day(1, keys + each("x", "]"), ["250 A→B         ✓ 17:06"])
 }
 
 test "a digit nests a party under the flights that take it home, and again lets it off" {
   screen = screen_after(2, "cba{up}2")
   expect screen.count("└ 2 Lobsters") == 2 and screen.contains("30 C→A         ✓ 17:44")
-  expect screen_after(2, "cba{up}2{down}2").contains("30 C→A         at B")
+  expect_on_day(2, "cba{up}2{down}2", ["30 C→A         at B"])
   expect screen_after(2, "cba{up}22") == screen_after(2, "cba{up}")
 }
 
@@ -234,6 +233,6 @@ test "every day can be won from the keyboard" {
     game.enter(answer.pelican)
     _ = game.press(right)
     game.enter(answer.tern)
-    expect game.press("\r\r").contains("★★★")
+    game.expect_after("\r\r", ["★★★"])
   }
 }

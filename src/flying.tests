@@ -10,7 +10,7 @@ import ./screens { drawn_game }
 
 test "the day plays out on the radio, and ends with the score" {
   var game = Game(1)
-  expect game.press("{win_day_one}\r").contains("16:45  Pelican leaves Anselm with Baptiste.")
+  game.expect_after("{win_day_one}\r", ["16:45  Pelican leaves Anselm with Baptiste."])
   expect not game.watch(20).contains("brings Baptiste")
   expect game.watch(1).contains("17:06  Pelican brings Baptiste home to Bellerive.")
   expect game.watch(60).contains("65 of 65 points")

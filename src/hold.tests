@@ -5,7 +5,7 @@ import ./desk { Desk, Page }
 import ./fixtures
 import ./islands { Island }
 import ./model
-import ./player { Game, down, left, right, screen_after, up }
+import ./player { Game, down, expect_on_day, left, right, screen_after, up }
 import ./puzzle { wins }
 
 test "w waits until a party is ready, as one change that u undoes" {
@@ -67,7 +67,7 @@ test "w doesn't wait for a flight that the party can't be on" {
   // Each party is seated by mistake on Tern's flight from Galleon.
   expect not screen_after(1, "b1{right}a1{left}w").contains("waits")
   expect not screen_after(3, "g1{right}a1{left}w").contains("waits")
-  expect screen_after(3, "g4{right}a4{left}w").contains("▸17:10 A→G")
+  expect_on_day(3, "g4{right}a4{left}w", ["▸17:10 A→G"])
 }
 
 test "w waits for a party that the other plane takes too early, if it lands on their own island" {

@@ -28,9 +28,9 @@ fn by_pelican(legs: [Leg]) -> Plan { Plan { pelican: route(legs) } }
 test "a logbook brings back the open day, and each day's plan, best and answer" {
   var game = Game.load(encode(sample()))
   expect game.app.logbook() == sample()
-  expect game.press("").contains("Day 2:") and game.press("").contains("waits 5 min at Conch Cay")
-  expect game.press("p\r\r").contains("these stars aren't kept")
-  expect game.press("\rm").contains("★★☆") and game.press("").contains("50 of 65 points")
+  game.expect_after("", ["Day 2:", "waits 5 min at Conch Cay"])
+  game.expect_after("p\r\r", ["these stars aren't kept"])
+  game.expect_after("\rm", ["★★☆", "50 of 65 points"])
 }
 
 // The built game saved this before it had the w key. Players have such files, so leave it as it is.
@@ -123,9 +123,9 @@ test "the longest waits can be shown and flown, and + makes them no longer" {
   legs =
     List.filled_by(200, i => leg(if i % 2 == 0 { :galleon } else { :anselm }, [], 1_000_000_000))
   var game = Game.load(with_first_page(Page { plan: by_pelican(legs) }))
-  expect game.press("{down}+").contains("waits 1000000000 min")
-  expect game.press("\r").contains("Enter skip to the score")
-  expect game.press("\r").contains("0 of 65 points")
+  game.expect_after("{down}+", ["waits 1000000000 min"])
+  game.expect_after("\r", ["Enter skip to the score"])
+  game.expect_after("\r", ["0 of 65 points"])
   expect refusal(encode(game.app.logbook())) is none
 }
 
@@ -178,7 +178,7 @@ test "a party that's listed many times is asked about once by w, and leaves a ca
     plan: by_pelican([leg(:bellerive, List.filled(200_000, Size(0)))]),
   }))
 
-  expect game.press("{down}w\r").contains("Baptiste, Baptiste, Baptiste and 199997 more.")
+  game.expect_after("{down}w\r", ["Baptiste, Baptiste, Baptiste and 199997 more."])
 }
 
 test "a party that's listed twice on a flight weighs and scores once" {

@@ -87,3 +87,9 @@ pub fn screen_after(number: DayNumber, keys: Str) -> Text {
   var game = Game(number)
   game.press(keys)
 }
+
+// This is `expect_after`, in a fresh game.
+pub fn expect_on_day(number: DayNumber, keys: Str, texts: [Str]) {
+  var game = Game(number)
+  game.expect_after(keys, texts)
+}

@@ -5,7 +5,8 @@ test "q asks first if there's an unsaved plan, on this day or another" {
   var game = Game(1)
   game.storage.is_full = true
   before = game.press(each("b", "bn"))
-  expect game.press("q").contains("Quit?") and not game.session.has_quit()
+  game.expect_after("q", ["Quit?"])
+  expect not game.session.has_quit()
   expect game.press("cn") == before
   _ = game.press("qy")
   expect game.session.has_quit()
@@ -14,8 +15,9 @@ test "q asks first if there's an unsaved plan, on this day or another" {
 test "q asks first if there are unsaved stars, though every change was undone" {
   var game = Game(1)
   game.storage.is_full = true
-  expect game.press("{win_day_one}\r\r\r{"u".repeat(8)}").contains("First rounds ★★★")
-  expect game.press("{each("", "n")}q").contains("Quit?") and not game.session.has_quit()
+  game.expect_after("{win_day_one}\r\r\r{"u".repeat(8)}", ["First rounds ★★★"])
+  game.expect_after("{each("", "n")}q", ["Quit?"])
+  expect not game.session.has_quit()
 }
 
 type Play = win | add_a_stop | see_answer | undo_all | clear_board | next_day | previous_day

@@ -1,18 +1,22 @@
 import random
 import ./model { worth }
-import ./player { Game, escape, left, right, screen_after, win_day_one }
+import ./player { Game, escape, expect_on_day, left, right, screen_after, win_day_one }
 import ./screens { drawn_game, fate_in_the_model }
 
 test "flying the day shows who got home, and the score" {
-  screen = screen_after(1, "{win_day_one}\r\r")
-  expect screen.contains("+30  Baptiste    for Bellerive  home at 17:06")
-  expect screen.contains("★★★  65 of 65 points")
+  expect_on_day(1, "{win_day_one}\r\r", [
+    "+30  Baptiste    for Bellerive  home at 17:06",
+    "★★★  65 of 65 points",
+  ])
 }
 
 test "those who don't get home before sunset score nothing" {
-  screen = screen_after(1, "e1{right}h3++g4++\r\r")
-  expect screen.contains("stranded at Esperance") and screen.contains("still at Bellerive")
-  expect screen.contains("home after dark, at 17:53") and screen.contains("☆☆☆  5 of 65 points")
+  expect_on_day(1, "e1{right}h3++g4++\r\r", [
+    "stranded at Esperance",
+    "still at Bellerive",
+    "home after dark, at 17:53",
+    "☆☆☆  5 of 65 points",
+  ])
 }
 
 test "Esc leaves each screen, and the verdict follows the stars" {

@@ -8,7 +8,7 @@ test "every screen says so if a save has failed, and keeps its key line" {
   expect screen.lines()[23].starts_with(" Not saved") and not usual.contains("Not saved")
   expect screen.lines()[22] == usual.lines()[23] and not screen.contains("…")
   game.session.resize((40, 10))
-  expect game.press("").contains("Not saved")
+  game.expect_after("", ["Not saved"])
 }
 
 test "the first screen says so if the day that --day opened can't be saved" {

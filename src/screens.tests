@@ -1,5 +1,4 @@
-// Draws plans and reads their screens, for the tests that compare what's shown with the model's
-// day.
+// Draws plans and reads their screens, for the tests that compare those with the model's day.
 import random { Rng }
 import ./calendar
 import ./day { Day, Party, clock }

@@ -1,13 +1,14 @@
 import random
 import ./model { Entry }
-import ./player { down, left, right, screen_after, up }
+import ./player { down, expect_on_day, left, right, up }
 import ./screens { drawn_game, read_board }
 
 test "the selected flight's load and fuel are added up" {
-  screen = screen_after(2, "cba{up}2")
-  expect screen.contains("To Bellerive, 0 of 8 seats: 30 kg + 228 fuel, and Conch Cay allows 540.")
-  expect screen.contains("Fuel 228 kg = 75 for this flight + 63 to go on to a pump + 90 reserve.")
-  expect screen_after(1, "g").contains("Fuel 201 kg = 111 for this flight + 90 reserve.")
+  expect_on_day(2, "cba{up}2", [
+    "To Bellerive, 0 of 8 seats: 30 kg + 228 fuel, and Conch Cay allows 540.",
+    "Fuel 228 kg = 75 for this flight + 63 to go on to a pump + 90 reserve.",
+  ])
+  expect_on_day(1, "g", ["Fuel 201 kg = 111 for this flight + 90 reserve."])
 }
 
 test "each fault is explained" {
@@ -21,7 +22,7 @@ test "each fault is explained" {
     (1, "b2", "Okoro will be at Bellerive, and this flight leaves from Anselm."),
     (1, "b1{right}h1", "Baptiste will be on another flight until 17:06."),
   )
-  expect screen_after(number, keys).contains(explanation)
+  expect_on_day(number, keys, [explanation])
 }
 
 fn check_status(screen: Str, entry: Entry, is_marked: Bool) {

@@ -2,5 +2,5 @@ import ./player { Game }
 
 test "a terminal that's too small says so" {
   var game = Game(1, (79, 24))
-  expect game.press("").contains("at least 80 by 24")
+  game.expect_after("", ["at least 80 by 24"])
 }

@@ -1,4 +1,4 @@
-import ./player { Game, down, escape, left, right, screen_after, up, win_day_one }
+import ./player { Game, down, escape, expect_on_day, left, right, screen_after, up, win_day_one }
 
 // Each day's mark, in order.
 fn marks(screen: Str) -> List<Text> {
@@ -48,14 +48,14 @@ test "the selection starts on the open day, and the pointers meet at its mark" {
 test "the arrows move by days and months, around the year" {
   var game = Game(1)
   board = game.press("\r\rs")
-  expect game.press("y{left}").contains("Day 365, 31 December")
-  expect game.press(down).contains("Day 31, 31 January")
-  expect game.press(down).contains("Day 59, 28 February")
-  expect game.press(down).contains("Day 87, 28 March")
-  expect game.press(up.repeat(3)).contains("Day 362, 28 December")
-  expect game.press(right.repeat(4)).contains("Day 1, 1 January")
+  game.expect_after("y{left}", ["Day 365, 31 December"])
+  game.expect_after(down, ["Day 31, 31 January"])
+  game.expect_after(down, ["Day 59, 28 February"])
+  game.expect_after(down, ["Day 87, 28 March"])
+  game.expect_after(up.repeat(3), ["Day 362, 28 December"])
+  game.expect_after(right.repeat(4), ["Day 1, 1 January"])
   expect game.press(down + escape) == board
-  expect game.press("y{left}\t").contains("Day 2, 2 January")
+  game.expect_after("y{left}\t", ["Day 2, 2 January"])
   expect game.press("\r") == screen_after(2, "")
 }
 
@@ -68,7 +68,7 @@ test "Tab passes over a day only if it has three stars, or its answer was seen" 
     ("b1a2\r\rs", 2),
     ("{win_day_one}\r\r", 2),
   )
-  expect screen_after(1, "{keys}y{left}\t").contains("Day {expected}, ")
+  expect_on_day(1, "{keys}y{left}\t", ["Day {expected}, "])
 }
 
 test "Tab finds the last day that's left, and stays put if there's no other" {
@@ -79,9 +79,9 @@ test "Tab finds the last day that's left, and stays put if there's no other" {
     game.app.turn_to_day(1)
   }
 
-  expect game.press("y\t").contains("Day 100, ")
-  expect game.press("{right}\t").contains("Day 100, ")
-  expect game.press("\r\r\rsy{right}\t").contains("Day 101, ")
+  game.expect_after("y\t", ["Day 100, "])
+  game.expect_after("{right}\t", ["Day 100, "])
+  game.expect_after("\r\r\rsy{right}\t", ["Day 101, "])
 }
 
 test "leaving the year for the open day shows its plan, with its changes still to undo" {
@@ -90,5 +90,6 @@ test "leaving the year for the open day shows its plan, with its changes still t
 
 test "y is named in both key lines and the help, and none is cut off" {
   (keys, words) = each(("", "y year"), ("\r\r", "y year"), ("?", "or see the whole year"))
-  expect screen_after(1, keys).contains(words) and not screen_after(1, keys).contains("…")
+  expect_on_day(1, keys, [words])
+  expect not screen_after(1, keys).contains("…")
 }
