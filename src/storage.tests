@@ -11,6 +11,11 @@ import ./main
 import ./plan { Leg, Plan, Route }
 import ./player { Game, down, escape, left, right, screen_after, up, win_day_one }
 
+// Plays the scene on a machine that has the game, an empty disk and these environment variables.
+fn on_a_machine(variables: [Str] = [], scene: fn()) {
+  scenarios.run(main.main, autostart: false, settings: variables, scene)
+}
+
 fn screen(game: HostProcess) -> Text {
   var pane = tui.Pane.new(80, 24, 0)
   _ = pane.push(game.terminal_output().bytes)
@@ -35,14 +40,33 @@ fn quit(game: HostProcess) {
   expect game.wait_for_exit(1s) == 0
 }
 
+fn quit_unsaved(game: HostProcess) {
+  press(game, "q", "Quit?")
+  game.type_text("y")
+  expect game.wait_for_exit(1s) == 0
+}
+
 fn expect_refusal(arguments: Str, reason: Str) {
   CommandResult { exit_code, stdout, stderr } = run_command(arguments)
   expect exit_code == 1 and stdout == "" and stderr.lines().size == 1
   expect stderr.starts_with("island-hopper: ") and stderr.contains(reason)
 }
 
+fn make_link(target: Path, at: Path) {
+  main_host().run_function(() => file_details.make_symlink(target, at) catch e { panic("{e}") })
+}
+
+fn make_hard_link(from: Path, at: Path) {
+  main_host().run_function(() => file_details.make_hard_link(from, at) catch e { panic("{e}") })
+}
+
+// `remove_file` doesn't remove a link or a folder.
+fn unlink(path: Path) {
+  main_host().run_function(() => io.remove(path) catch e { panic("{e}") })
+}
+
 test "the logbook is the file that's named, or else the one in the home folder" with scenarios {
-  scenarios.run(main.main, autostart: false, settings: ["HOME=/home/ann"], () => {
+  on_a_machine(["HOME=/home/ann"], () => {
     write_file("/home/ann/.island-hopper", logbook.encode(Logbook { open_day: 2 }))
     write_file("year", logbook.encode(Logbook { open_day: 3 }))
     for (arguments, number) in [
@@ -64,7 +88,7 @@ test "a game leaves every file as it was, apart from its logbook and the lock" w
     ("--logbook papers/year", "papers/year"),
     ("--logbook link", "papers/year"),
   )
-  scenarios.run(main.main, autostart: false, settings: ["HOME=/home/ann"], () => {
+  on_a_machine(["HOME=/home/ann"], () => {
     for name in ["/home/ann/.island-hopper", "papers/year", "papers/year.bak", "year"] {
       write_file(name, logbook.encode(Logbook {}))
     }
@@ -84,7 +108,7 @@ test "a game leaves every file as it was, apart from its logbook and the lock" w
 }
 
 test "a file that's damaged or isn't a logbook is refused, and left as it was" with scenarios {
-  scenarios.run(main.main, autostart: false, () => {
+  on_a_machine(() => {
     fresh = logbook.encode(Logbook {})
     var forged = Logbook {}
     forged.pages[200] = Page { best: Best { points: 65, plan: Plan {} } }
@@ -104,7 +128,8 @@ test "a file that's damaged or isn't a logbook is refused, and left as it was" w
 }
 
 test "a logbook that can't be read or has nowhere to go is refused" with scenarios {
-  scenarios.run(main.main, autostart: false, files: [("papers/year", "hello")], () => {
+  on_a_machine(() => {
+    write_file("papers/year", "hello")
     expect_refusal("", "there's no home folder")
     expect_refusal("--logbook nowhere/year", "its folder is missing")
     expect_refusal("--logbook papers", "it's a folder")
@@ -116,7 +141,7 @@ test "a logbook that can't be read or has nowhere to go is refused" with scenari
 }
 
 test "a second game is kept out, by any name, until the first is killed" with scenarios {
-  scenarios.run(main.main, autostart: false, () => {
+  on_a_machine(() => {
     make_link("year", "link")
     first = start()
     for name in ["year", "./year", "link"] {
@@ -130,7 +155,7 @@ test "a second game is kept out, by any name, until the first is killed" with sc
 }
 
 test "a hard link to a logbook is a copy, which a second game can play on" with scenarios {
-  scenarios.run(main.main, autostart: false, () => {
+  on_a_machine(() => {
     earlier = start()
     press(earlier, "b", "A→B 17:06")
     quit(earlier)
@@ -148,7 +173,7 @@ test "a hard link to a logbook is a copy, which a second game can play on" with 
 }
 
 test "of games that start together, just one gets the logbook" with scenarios {
-  scenarios.run(main.main, autostart: false, () => simulate(only: [], () => {
+  on_a_machine(() => simulate(only: [], () => {
     games = List.filled_by(3, _ => start_command("--logbook year", has_terminal: true))
     endings = games.map(game => game.wait_for_exit(5s))
     expect endings.count(code => code is none) == 1 and endings.count(code => code == 1) == 2
@@ -162,7 +187,7 @@ fn play_two_days(game: HostProcess) {
 }
 
 test "a restart brings back the open day and every plan, but nothing to undo" with scenarios {
-  scenarios.run(main.main, autostart: false, () => {
+  on_a_machine(() => {
     first = start()
     play_two_days(first)
     quit(first)
@@ -188,7 +213,7 @@ test "a restart brings back the open day and every plan, but nothing to undo" wi
 }
 
 test "the best plan outlasts a worse one and a restart" with scenarios {
-  scenarios.run(main.main, autostart: false, () => {
+  on_a_machine(() => {
     first = start()
     press(first, "b1a2\r\r\rrb1\r\r", "☆☆☆  30 of 65 points")
     quit(first)
@@ -201,7 +226,7 @@ test "the best plan outlasts a worse one and a restart" with scenarios {
 }
 
 test "a best plan keeps the wait that w gave it, to the minute" with scenarios {
-  scenarios.run(main.main, autostart: false, () => {
+  on_a_machine(() => {
     first = start("--logbook year --day 3")
     press(first, "c3ag4w\r\r", "★☆☆  65 of 115 points")
     press(first, "\rr", " 0 of 115 points")
@@ -215,7 +240,7 @@ test "a best plan keeps the wait that w gave it, to the minute" with scenarios {
 }
 
 test "killing the game doesn't make it forget that the answer was shown" with scenarios {
-  scenarios.run(main.main, autostart: false, () => {
+  on_a_machine(() => {
     first = start()
     press(first, "b1a2\r\rs", "65 of 65 points")
     first.signal(:kill)
@@ -229,7 +254,7 @@ test "killing the game doesn't make it forget that the answer was shown" with sc
 }
 
 test "points count even if Ctrl-C comes while the planes are in the air" with scenarios {
-  scenarios.run(main.main, autostart: false, () => {
+  on_a_machine(() => {
     first = start()
     play_two_days(first)
     press(first, "ng4{"+".repeat(14)}\r", "skip to the score")
@@ -249,7 +274,7 @@ test "points count even if Ctrl-C comes while the planes are in the air" with sc
 }
 
 test "a game keeps others out after it has saved, and goes on saving" with scenarios {
-  scenarios.run(main.main, autostart: false, () => {
+  on_a_machine(() => {
     game = start()
     press(game, "b", "A→B 17:06")
     before = read_file_bytes("year")
@@ -262,7 +287,7 @@ test "a game keeps others out after it has saved, and goes on saving" with scena
 }
 
 test "play goes on while the disk is full, and the next change saves it all" with scenarios {
-  scenarios.run(main.main, autostart: false, () => {
+  on_a_machine(() => {
     game = start()
     press(game, "b", "A→B 17:06")
     set_disk_fault(:full)
@@ -288,27 +313,8 @@ fn play_a_winning_game(arguments: Str) {
   quit(game)
 }
 
-fn quit_unsaved(game: HostProcess) {
-  press(game, "q", "Quit?")
-  game.type_text("y")
-  expect game.wait_for_exit(1s) == 0
-}
-
-fn make_link(target: Path, at: Path) {
-  main_host().run_function(() => file_details.make_symlink(target, at) catch e { panic("{e}") })
-}
-
-fn make_hard_link(from: Path, at: Path) {
-  main_host().run_function(() => file_details.make_hard_link(from, at) catch e { panic("{e}") })
-}
-
-// `remove_file` doesn't remove a link or a folder.
-fn unlink(path: Path) {
-  main_host().run_function(() => io.remove(path) catch e { panic("{e}") })
-}
-
 test "a backup that's copied in during a game is left alone" with scenarios {
-  scenarios.run(main.main, autostart: false, () => {
+  on_a_machine(() => {
     play_a_winning_game("--logbook backup")
     backup = read_file_bytes("backup") else panic("it was saved")
     game = start()
@@ -333,7 +339,7 @@ test "a backup that's copied in during a game is left alone" with scenarios {
 }
 
 test "an answer that's seen while saves fail is forgotten" with scenarios {
-  scenarios.run(main.main, autostart: false, () => {
+  on_a_machine(() => {
     first = start()
     press(first, "b1\r\r", "☆☆☆  30 of 65 points")
     backup = read_file_bytes("year") else panic("it was saved")
@@ -354,7 +360,8 @@ test "an answer that's seen while saves fail is forgotten" with scenarios {
 
 test "a file behind a new link is left alone, and saves resume once the link is gone"
     with scenarios {
-  scenarios.run(main.main, autostart: false, files: [("letter", "hello")], () => {
+  on_a_machine(() => {
+    write_file("letter", "hello")
     game = start()
     press(game, "b", "A→B 17:06")
     remove_file("year")
@@ -372,7 +379,7 @@ test "a file behind a new link is left alone, and saves resume once the link is 
 }
 
 test "a game whose lock was deleted leaves a second game's stars alone" with scenarios {
-  scenarios.run(main.main, autostart: false, () => {
+  on_a_machine(() => {
     first = start()
     remove_file("year.lock")
     play_a_winning_game("--logbook year")
@@ -424,7 +431,7 @@ type Rounds = List<(Leftover?, DiskState)> where it.size <= 12
 test "a save replaces only what its own game last wrote, and says why if it fails" (rounds: Rounds)
     with scenarios {
   set_time_limit(120s)
-  scenarios.run(main.main, autostart: false, () => {
+  on_a_machine(() => {
     game = start()
     press(game, "b", "A→B 17:06")
     var twin = Game(1)
@@ -464,7 +471,7 @@ test "a save replaces only what its own game last wrote, and says why if it fail
 
 test "two games that have no lock never both save over the same logbook" with scenarios {
   has_logbook = each(false, true)
-  scenarios.run(main.main, autostart: false, () => {
+  on_a_machine(() => {
     if has_logbook { write_file("year", logbook.encode(Logbook {})) }
     first = start()
     remove_file("year.lock")
@@ -492,7 +499,7 @@ test "whatever fails during a save, the next game has all that was shown as save
     steps.push((key, shown, twin.app.logbook()))
   }
 
-  scenarios.run(main.main, autostart: false, () => {
+  on_a_machine(() => {
     game = start()
 
     // Until a change has been shown with no warning, it may or may not be kept.
