@@ -1,12 +1,5 @@
-import ./fixtures { day_with, leg, party, route }
+import ./fixtures { day_with, faults, leg, party, route }
 import ./plan { Leg }
-
-fn faults(day: Day, plan: Plan) -> List<Fault?> {
-  flights = Timetable(day, plan).flights()
-  found = flights.map(flight => fault(day, flights, flight))
-  expect (clear(day, plan) is not none) == found.all(each => each is none)
-  found
-}
 
 fn pelican_faults(day: Day, legs: [Leg]) -> List<Fault?> {
   faults(day, Plan { pelican: route(legs) })

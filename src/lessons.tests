@@ -1,11 +1,5 @@
-import ./clearance { Fault }
+import ./fixtures { faults }
 import ./planes { Plane }
-import ./timetable { Timetable }
-
-fn faults(today: Day, plan: Plan) -> List<Fault> {
-  flights = Timetable(today, plan).flights()
-  flights.filter_map(flight => clearance.fault(today, flights, flight))
-}
 
 test "each lesson is won by its answer, and not by staying on the ground" {
   for lesson in [first_rounds(), fuel_for_later(), change_of_plane()] {
@@ -18,7 +12,7 @@ test "in the fuel lesson, the other order of stops is overweight" {
   var plan = copy lesson.answer
   plane = each(Plane.all)
   plan.route(plane).swap_stops(lesson.day.base(plane), 0)
-  expect faults(lesson.day, plan)[0] is :overweight(_)
+  expect faults(lesson.day, plan).filter_map(found => found)[0] is :overweight(_)
 }
 
 test "in the connection lesson, both planes have to wait" {
@@ -27,5 +21,5 @@ test "in the connection lesson, both planes have to wait" {
   plan.pelican.legs[2].wait = 0
   plan.tern.legs[1].wait = 15
   expect faults(lesson.day, plan)
-    == [:missed(3, :not_ready(at(17, 10))), :missed(0, :in_the_air(at(16, 56)))]
+    == [none, none, :missed(3, :not_ready(at(17, 10))), none, :missed(0, :in_the_air(at(16, 56)))]
 }
