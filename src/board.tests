@@ -12,7 +12,8 @@ test "a later stop takes weight from an earlier flight" {
 test "the other order of stops makes room for the same people" {
   keys = "bca2{up}1"
   expect_on_day(2, keys, ["44 kg over"])
-  expect_on_day(2, "{keys}[{down}2", ["7 kg free"])
+  expect_on_day(2, "{keys}[", [" 7 kg free", "└ 1 Laurent 2 Lobsters"])
+  expect_on_day(2, "{keys}[{down}2", [" 37 kg free"])
 }
 
 test "a flight that breaks a rule is marked" {
