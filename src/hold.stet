@@ -81,6 +81,8 @@ pub fn Hold.waits_for(self, id: PartyId) -> List<Wait> {
     }
   }
 
+  // The feeders have been checked. A party on its own island is waited for even if it misses an
+  // earlier flight that lands there.
   times
     .filter_map(time => Wait.of(max(time - flight.leaves, 0)))
     .filter(wait => @boards_after(wait, id, :supposed_made))
@@ -115,7 +117,8 @@ pub fn Hold.shortest_wait(self) -> Wait {
 
   for_the_last = late.map(rider => rider.soonest).max() else return 0
 
-  // While this plane waits, the other may take any rider away, and perhaps bring it back.
+  // While this plane waits, the other may take any rider away, and perhaps bring it back. That's
+  // supposed to go as planned, unless it needs a runway that the plane can't use.
   riders = late + on_time.filter_map(id => @awaited(id))
   prove every rider in riders { @needs_each_wait(rider) }
   choices = riders.flat_map(rider => rider.waits)

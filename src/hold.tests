@@ -106,6 +106,11 @@ test "w waits for a rider to come back, if it's away when another is ready" {
   game.expect_after("4w", ["E→A 17:25", "▸17:26 A→G", " 0 of 115 points"])
 }
 
+test "w waits for a rider to come back, even if another misses an earlier flight" {
+  // As above, but Steel band is also seated by mistake on Tern's flight from Galleon.
+  expect_on_day(3, "{right}a4e3a3{left}g34w", ["▸17:26 A→G"])
+}
+
 test "if no one wait suits every rider, w waits for the last to come" {
   // The ice changes planes at Esperance, where Tern leaves before Steel band is ready.
   var game = Game(3)
