@@ -30,6 +30,7 @@ These are the ones that neither SPEC.md nor README.md gives.
 ### Flying and scoring
 - Both planes start at a pump, and each has one runway that it can't use. A plane that ends its day
   where no fuel is sold keeps enough for the nearest pump, and its reserve.
+- A flight takes 5 minutes, plus the time to cover its distance. Fueling takes no extra time.
 - A parcel is a party that needs no seat. A party can change planes in one minute, but not in none.
 - Lit airports never close, but getting home in the minute of sunset or later is shown as home after
   dark. That scores nothing and costs nothing, like being left partway or carried on past home.
@@ -39,7 +40,14 @@ These are the ones that neither SPEC.md nor README.md gives.
   drops as few names from the end as it must, and says "and 3 more", or however many.
 
 ### Editing
-- A party that left the plane between two stops stays aboard when those are swapped.
+- When a stop is added or moved, each party gets on and off at the same stops. But one that got on at
+  one of two swapped stops and off at the other does neither: it loses that ride, or stays aboard if
+  it had left the plane between them.
+- Removing a stop keeps aboard just those who were passing through it. Of two stops in a row on one
+  island either will do, so a party keeps its seat through a removal or a move if its flight is
+  still made.
+- A party whose home isn't later on the route is seated for just the selected flight. Letting a party
+  off ends that ride, and leaves a later one alone.
 - A wait stays with the stop where it's spent, and is dropped if that's removed or becomes the last.
 - + and - step from whatever the wait is, and - removes a wait of under five minutes.
 - After a restart, or an m that changes the board, the selection is at Pelican's base. Any other m
@@ -64,7 +72,8 @@ These are the ones that neither SPEC.md nor README.md gives.
 
 ### The year
 - Day 1 follows day 365.
-- A day's answer waits in five-minute steps.
+- A day's answer waits in five-minute steps, and no more of them than it has to. After the lessons it
+  has a change of plane, though most of those days can also be won without one.
 - A plan that's flown for 0 points can be a day's best. A day that was never flown is untouched again
   once its board is empty.
 - A day is left to win if it has fewer than three stars, and its answer hasn't been shown.
@@ -74,7 +83,7 @@ These are the ones that neither SPEC.md nor README.md gives.
   is first written at the first change.
 - A symbolic link that takes the logbook's name during a game is someone else's change, even if it
   leads nowhere, or to the same bytes. A file that can't be read is left alone as "can't be written".
-- A logbook is refused whole if any of it is damaged.
+- A logbook is refused whole if any of it is damaged, or any of its days isn't accepted.
 - So that an altered logbook can't crash the game, one of over 8 MB is neither opened nor saved, and
   a wait is at most a billion minutes. A full year takes under 100 KB.
 - FILE.lock is empty, and stays there after the game. The game won't start if it can't make that

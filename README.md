@@ -90,70 +90,42 @@ The logbook has these limits:
   millions of times can stall the game.
 
 ## What is proved
-The proofs take the tables of islands and planes as given. They're about the values that the game
-works out, and stop short of reading keys and drawing screens. They don't rule out a panic.
+The proofs take the tables of islands and planes as given, and stop short of reading keys and
+drawing screens. They don't rule out a panic.
 
-A plan is checked each time before it's flown or scored, and that check is proved to pass exactly
-the plans that keep the rules of flying. In any plan that passes:
-- The planes fly the stops and riders that you chose. Each leaves when the day opens, and then 10
-  minutes after each landing, plus any wait. A flight takes 5 minutes, plus the time for its distance.
-- No takeoff is over the runway's weight, the seats or the tank, and no plane uses an unlit strip
-  from sunset on.
-- Every takeoff has just the fuel to reach the next pump with 30 minutes in reserve, and no fuel
-  comes aboard where none is sold.
-- A party flies whole, and is never on two planes at once. It boards only at its own island once
-  it's ready, or where its last flight has already landed.
-- Just the parties whose last flight lands at home before sunset get a ✓, and each scores once. Half
-  of the points earn one star and three quarters two, and three mean that everyone got home.
-
-While you plan:
-- A flight's fault, free weight and fuel for later are right to the kilogram. A fault that says where
-  a party will be supposes that it makes its other flights.
-- A party gets a ✓ only if it gets home before sunset on flights that have no fault.
-- When a stop is added or moved, each party gets on and off at the same stops, unless it got on at
-  one of two swapped stops and off at the other. Removing a stop keeps aboard just those who were
-  passing through, and changes no other flight's riders. Where two stops in a row were on one island,
-  a party also keeps its seat if its flight is still made.
-- Seating a party takes it as far as its home, or for one flight if its home isn't ahead. Letting it
-  off ends that ride. Neither changes a stop, a wait or anyone else's seat.
-- `w` changes only the selected flight's wait. If it sets one, a minute less would leave a rider
-  behind.
-- `s` puts a winning plan on the board, and no other edit but `x`, `r` or `u` empties it.
-- A day's best is the score of its kept plan, which keeps the rules of flying. Only flying for a
-  higher score replaces it, and nothing does once the answer has been shown.
-
-In the logbook:
-- Nothing that it keeps is lost by turning it into bytes and back, or by opening another day.
-- Each day is checked as it's read. It's accepted exactly if its riders are that day's travelers, and
-  its best plan keeps the rules of flying and earns the points that it lists.
-- A file is only ever replaced whole, by way of a hidden one, and only after the check for someone
-  else's change has passed.
-- Apart from saving, the game touches only your logbook and the FILE.lock beside it. This is about
-  names, and isn't enforced as the game runs, since package.stet can't name the lock and so says
-  `may edit anything`.
+- **Flying.** Each plan is checked before it's flown, and the check passes exactly those that keep the
+  rules of flying. So no takeoff is over the runway's weight, the seats or the tank, and no plane uses
+  an unlit strip from sunset on. A party is never split, and boards only at its own island once it's
+  ready, or where its last flight has already landed.
+- **Times and fuel.** The planes fly the stops and riders that you chose. Each leaves when the day
+  opens, and then 10 minutes after each landing, plus any wait. It carries just the fuel to reach
+  the next pump with 30 minutes in reserve, and takes on none where none is sold.
+- **The board.** A flight's fault and free weight are true of it, supposing that its riders make
+  their other flights. A party gets a ✓ only if it gets home before sunset on flights with no fault.
+- **The score.** Just the parties whose last flight lands at home before sunset score, once each.
+  Half of the points earn one star, three quarters two, and all of them three. A day's best is the
+  score of its kept plan, never drops, and can't change once the answer has been shown.
+- **Editing.** Editing the stops keeps or drops each seat as NOTES.md says, and seating a party
+  changes nobody else's. `w` changes only the selected flight's wait, and if it sets one, a minute
+  less would leave a rider behind. `m` never empties the board, and `s` puts a winning plan on it.
+- **The logbook.** Turning it into bytes and back loses nothing, and nor does opening another day. A
+  saved day is accepted only if its riders travel that day, and its best plan earns its points.
+- **Files.** A file is only ever replaced whole, after the check for someone else's change. Apart
+  from saving, the game names no file but your logbook and the FILE.lock beside it. That isn't
+  enforced as the game runs, since the limits in package.stet can't name the lock.
 
 ## What is only tested
-- **The days.** That a day can be won is checked each time that it's opened, and tests win all 365
-  from the keyboard. They also check the tables, that each day is the same for everyone, and that no
-  answer waits more five-minute steps than it must. Each answer after the lessons has a change of
-  plane, though most of those days can be won without one.
-- **Waiting.** That the rider whom `w` waits for makes the flight is checked on every press, supposing
-  that it makes its other flights. That `w` waits at all, and for just the riders that it should, is
-  tested against a separate, slow model. So is the advice.
-- **The screens.** The board, the load and fuel lines, the travelers, the airfields, the radio and the
-  results are compared with that model on generated plans, and the radio's calls are tried at many
-  widths. The chart, the help, the year and the wording of other faults have only examples.
-- **The keys.** Tests cover what each key does, undo, where a wait goes when its stop moves, keeping
-  each day's stars as the days turn, and asking before you quit.
-- **Saving.** Tests on a simulated machine use kills, power cuts, a failing disk, links and two games
-  at once. They check that each change reaches the logbook and no other file, that the next game
-  opens it, that a failed save says so, and that someone else's change is noticed and left alone.
-- **Opening a logbook.** Tests cover each refusal to start, a logbook from before there was a `w`, and
-  that altering any byte of one doesn't crash the game.
+- **The days.** That a day can be won is checked whenever it's opened, and tests win all 365 from
+  the keyboard. They also check the tables, the answers, and that a day is the same for everyone.
+- **Waiting.** That the rider whom `w` waits for makes the flight is checked on every press. Whom it
+  waits for, and the advice about waiting, are tested against a separate, slow model.
+- **The screens and keys.** Most of what's shown is compared with that model. The chart, the help,
+  the year and most faults' wording have only examples. The keys, undo, where a wait goes when its
+  stop moves, and quitting are tested with examples and generated play.
+- **Saving.** That each change reaches the logbook and no other file, that a failed save says so, and
+  that someone else's change is noticed are tested on a simulated machine. It has kills, power cuts,
+  a failing disk and two games at once.
+- **Opening a logbook.** Tests cover restarts, each refusal to start, an older version's logbook,
+  and altering each byte of one.
 
-## The code
-The rules of flying are in src/fuel.stet, timetable.stet, journeys.stet, clearance.stet and
-score.stet. Editing is in plan.stet and desk.stet, and waiting in hold.stet and advice.stet. A save
-starts in pass.stet and ends in storage.stet. A module's tests are beside it, the slow model is in
-model.tests, and NOTES.md has the finer rules. To check a change, run `stet prove --thorough` and
-`stet test --thorough --scripts`.
+NOTES.md has the finer rules, and AGENTS.md is the way in for a programmer.
